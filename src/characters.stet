@@ -1,0 +1,27 @@
+// The characters that a value is made of. A separator is never one of them, so a display can always
+// be told apart into what was entered and what was added.
+
+// What a place in a mask takes.
+pub table Kind    | symbol: Char | singular: Str     | plural: Str {
+  letter          | 'A'          | "letter"          | "letters"
+  digit           | '9'          | "digit"           | "digits"
+  letter_or_digit | 'X'          | "letter or digit" | "letters or digits"
+}
+
+pub fn Kind.accepts(self, char: Char) -> Bool {
+  claim if result { is_storable(char) }
+
+  match self {
+    :letter => char is 'A'..='Z'
+    :digit => char is '0'..='9'
+    :letter_or_digit => is_storable(char)
+  }
+}
+
+pub fn is_storable(char: Char) -> Bool { char is 'A'..='Z' | '0'..='9' }
+
+test "each kind takes exactly its own characters" {
+  samples = "/09:@AZ[az -É٣".char_list()
+  taken = Kind.all.map(kind => Text.from_chars(samples.filter(char => kind.accepts(char))))
+  expect taken == ["AZ", "09", "09AZ"]
+}

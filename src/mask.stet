@@ -1,0 +1,74 @@
+// Reads a mask such as `AA99 9999[ 9999]`.
+import unicode
+import ./characters { Kind, is_storable }
+
+pub type Separator = Char where not is_storable(it)
+
+// What one character of a mask means.
+pub type Step =
+  | place(Kind)
+  | separator(Separator)
+  | open(close_at: Int)  // begins an optional part
+  | close
+
+pub type Mask { pub readonly source: Text, pub readonly steps: List<Step> }
+  where every at, step in steps {
+    if step is :open(close_at) { at <= close_at < steps.size }
+  }
+
+pub table Problem | message: Str {
+  unknown_symbol  | "isn't A, 9, X, a bracket or a separator"
+  never_closed    | "is never closed"
+  never_opened    | "closes nothing"
+  empty_part      | "opens a part with no A, 9 or X of its own"
+}
+
+pub type InvalidMask = no_places | bad_symbol(at: Int, symbol: Char, Problem)
+
+pub fn InvalidMask.message(self) -> Text {
+  match self {
+    :no_places => "a mask needs at least one A, 9 or X"
+    :bad_symbol(at, symbol, problem) => {
+      "character {at + 1} of the mask, \"{symbol}\", {problem.message}"
+    }
+  }
+}
+
+// Marks the cursor in a replay, and so can't be a separator.
+pub const cursor_mark: Char = '|'
+
+fn can_separate(symbol: Char) -> Bool {
+  symbol == ' ' or (symbol != cursor_mark and unicode.is_punctuation_or_symbol(symbol))
+}
+
+// An optional part whose closing bracket hasn't been read yet.
+type OpenPart { at: Int, has_place: Bool = false }
+
+pub fn Mask.parse(source: Str) -> Mask {
+  var steps = List<Step>(), open_parts = List<OpenPart>()
+  for at, symbol in source.char_list() {
+    if Kind.all.first_where(kind => kind.symbol == symbol) is some(kind) {
+      if edit open_parts.last() is some(part) { part.has_place = true }
+      steps.push(:place(kind))
+    } else if symbol == '[' {
+      open_parts.push(OpenPart { at })
+      steps.push(:open(at))  // The closing bracket fills in its own position.
+    } else if symbol == ']' {
+      part = open_parts.pop() else fail InvalidMask.bad_symbol(at, symbol, :never_opened)
+      if not part.has_place { fail InvalidMask.bad_symbol(part.at, '[', :empty_part) }
+      steps[part.at] = :open(at)
+      steps.push(:close)
+    } else if can_separate(symbol) {
+      steps.push(:separator(symbol))
+    } else {
+      fail InvalidMask.bad_symbol(at, symbol, :unknown_symbol)
+    }
+  }
+
+  if open_parts.last() is some(part) { fail InvalidMask.bad_symbol(part.at, '[', :never_closed) }
+  if not steps.any(step => step is :place(_)) { fail InvalidMask.no_places }
+  Mask { source, steps }
+}
+
+// Returns the most characters that the mask can hold.
+pub fn Mask.capacity(self) -> Int { @steps.count(step => step is :place(_)) }

@@ -1,0 +1,36 @@
+fn complaint(source: Str) -> Text {
+  _ = Mask.parse(source) catch invalid { return invalid.message() }
+  "none"
+}
+
+test "each symbol becomes a step" {
+  expect Mask.parse("A-[9[X]]").steps == [
+    :place(:letter),
+    :separator('-'),
+    :open(7),
+    :place(:digit),
+    :open(6),
+    :place(:letter_or_digit),
+    :close,
+    :close,
+  ]
+}
+
+test "capacity counts optional places, and no separators" {
+  expect Mask.parse("AA99 9999 9999[ 9999]").capacity() == 16
+  expect Mask.parse("+(99)·9€").capacity() == 3
+}
+
+test "a mistake is named with its position" {
+  expect complaint(each("", "--")) == "a mask needs at least one A, 9 or X"
+  expect complaint("9[9[9]") == `character 2 of the mask, "[", is never closed`
+  expect complaint("·9]") == `character 3 of the mask, "]", closes nothing`
+  expect complaint(each("9[]", "9[-]", "9[-[9]]"))
+    == `character 2 of the mask, "[", opens a part with no A, 9 or X of its own`
+}
+
+test "other letters, digits and invisible characters aren't separators" {
+  symbol = each("a", "B", "0", "é", "|", "\t", "\u{200b}")
+  expect complaint("9{symbol}")
+    == "character 2 of the mask, \"{symbol}\", isn't A, 9, X, a bracket or a separator"
+}
