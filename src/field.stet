@@ -1,4 +1,5 @@
 // A field's masks, and the choice among them by a value's first characters.
+import ./characters { is_storable }
 import ./layout { Layout, lay_out }
 import ./mask { Mask }
 
@@ -57,4 +58,32 @@ pub fn Field.view(self, value: [Char]) -> View {
     layout: Layout { display: value, status: if is_undecided { :incomplete } else { :mismatch } },
     mask_number: none,
   }
+}
+
+// Returns true for what the user may type or paste between characters, which is never stored.
+pub fn Field.skips(self, char: Char) -> Bool {
+  char.is_space() or @choices.any(choice => choice.mask.has_separator(char))
+}
+
+pub table Refusal | message: Str {
+  too_long        | "too long"
+  wrong_character | "doesn't fit the mask"
+  no_mask         | "no mask starts this way"
+}
+
+// Returns why the value doesn't fit the field, or none if it does.
+pub fn Field.refusal(self, value: [Char]) -> Refusal? {
+  if @view(value).layout.status != :mismatch { return none }
+  choice = @choose(value) else return :no_mask
+  is_too_long = value.count(is_storable) > choice.mask.capacity()
+  if is_too_long { :too_long } else { :wrong_character }
+}
+
+// Returns true if a value that starts with `head` could get a mask that holds `size` characters.
+pub fn Field.has_room(self, head: [Char], size: Int) -> Bool {
+  if @choose(head) is some(choice) and size <= choice.mask.capacity() and choice.suits(head) {
+    return true
+  }
+
+  @choices.any(choice => choice.is_ahead_of(head) and size <= choice.mask.capacity())
 }

@@ -1,13 +1,5 @@
+import ./helpers { field_of }
 import ./layout { Status }
-
-fn field_of(masks: [(Str, Str)]) -> Field {
-  var field = Field.new()
-  for at, (prefix, source) in masks {
-    field.add(Choice { prefix: prefix.char_list(), mask_number: at + 1, mask: Mask.parse(source) })
-  }
-
-  field
-}
 
 fn Field.shown(self, value: Str) -> (Text, Status, Int?) {
   view = @view(value.char_list())

@@ -72,3 +72,7 @@ pub fn Mask.parse(source: Str) -> Mask {
 
 // Returns the most characters that the mask can hold.
 pub fn Mask.capacity(self) -> Int { @steps.count(step => step is :place(_)) }
+
+pub fn Mask.has_separator(self, char: Char) -> Bool {
+  @steps.any(step => step is :separator(separator) and separator == char)
+}

@@ -1,0 +1,92 @@
+import ./helpers { field_of }
+
+fn card() -> Entry {
+  Entry(field_of([("", "9999 9999 9999 9999"), ("37", "9999-999999-99999")]))
+}
+
+fn account() -> Entry { Entry(field_of([("", "AA99 9999 9999[ 9999]")])) }
+
+fn Entry.shown(self) -> Text {
+  display = @view.layout.display
+  "{Text.from_chars(display[..@cursor])}|{Text.from_chars(display[@cursor..])}"
+}
+
+fn Entry.type_all(edit self, keys: Str) {
+  for key in keys.chars { expect @type_key(key) == :done }
+}
+
+fn Entry.paste_text(edit self, text: Str) -> Outcome { @paste(text.char_list()) }
+
+test "typing adds separators and capitals" {
+  var entry = account()
+  entry.type_all("de89")
+  expect entry.shown() == "DE89 |"
+  expect entry.type_key(' ') == :skipped
+  expect entry.type_key(each('A', '-', 'é', '٣')) == :refused(:wrong_character)
+  expect entry.shown() == "DE89 |"
+}
+
+test "typing in the middle moves the rest along, but never off the end" {
+  var entry = card()
+  entry.type_all("412345678901234")
+  entry.move_to(3)
+  entry.type_all("0")
+  expect entry.shown() == "4120 |3456 7890 1234"
+  expect entry.type_key('0') == :refused(:too_long)
+  expect entry.shown() == "4120 |3456 7890 1234"
+}
+
+test "a key that switches masks keeps everything" {
+  var entry = card()
+  entry.type_all("78282246310005")
+  entry.move_to(0)
+  entry.type_all("3")
+  expect entry.shown() == "3|782-822463-10005"
+}
+
+test "a key that leads to no mask is refused" {
+  var entry = Entry(field_of([("DE", "AA9")]))
+  entry.type_all("D")
+  expect entry.type_key('K') == :refused(:no_mask)
+}
+
+test "a paste may be grouped in any way" {
+  var entry = card()
+  expect entry.paste_text(" 41-11\u{a0}11111111\t1111 ") == :done
+  expect entry.shown() == "4111 1111 1111 1111|"
+  expect entry.paste_text(" - ") == :skipped
+}
+
+test "a paste that's too long is refused whole" {
+  var entry = account()
+  expect entry.paste_text("DE89 3704 0044 0532 0") == :refused(:too_long)
+  expect entry.shown() == "|"
+  entry.type_all("DE89")
+  expect entry.paste_text("3704 0044 0532 0") == :refused(:too_long)
+  expect entry.shown() == "DE89 |"
+}
+
+test "a paste is measured against the mask that it switches to" {
+  var entry = card()
+  expect entry.paste_text("3782 8224 6310 0051") == :refused(:too_long)
+  entry.type_all("782822463100051")
+  entry.move_to(0)
+  expect entry.paste_text("3") == :refused(:too_long)
+  expect entry.paste_text("4") == :done
+}
+
+test "a stray character refuses the whole paste" {
+  var entry = card()
+  expect entry.paste_text(each("41O1", "41.11", "4111 1111 1111 1111.", "41\u{202e}11"))
+    == :refused(:wrong_character)
+  expect entry.shown() == "|"
+}
+
+test "the cursor stops at either end" {
+  var entry = account()
+  entry.type_all("DE893")
+  entry.move_to(-1)
+  expect entry.shown() == "|DE89 3"
+  entry.move_to(7)
+  expect entry.shown() == "DE89 3|"
+}
