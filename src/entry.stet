@@ -61,6 +61,23 @@ pub fn Entry.paste(edit self, text: [Char]) -> Outcome {
   :done
 }
 
+// A deletion is never refused, even if it leaves a mismatch.
+fn Entry.remove(edit self, at: Int) { @set(@value[..at] + @value[at + 1..], at) }
+
+pub fn Entry.backspace(edit self) -> Outcome {
+  caret = @caret()
+  if caret == 0 { return :skipped }
+  @remove(caret - 1)
+  :done
+}
+
+pub fn Entry.delete(edit self) -> Outcome {
+  caret = @caret()
+  if caret == @value.size { return :skipped }
+  @remove(caret)
+  :done
+}
+
 // Stops at either end of the display.
 pub fn Entry.move_to(edit self, position: Int) {
   @cursor = position.clamp(0, @view.layout.display.size)

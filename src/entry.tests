@@ -90,3 +90,43 @@ test "the cursor stops at either end" {
   entry.move_to(7)
   expect entry.shown() == "DE89 3|"
 }
+
+test "backspace and delete reach across separators" {
+  var entry = Entry(field_of([("", "(99) - 999")]))
+  entry.type_all("12345")
+  entry.move_to(each(3..=7))
+  var other = copy entry
+  expect entry.backspace() == :done
+  expect entry.shown() == "(1|3) - 45"
+  expect other.delete() == :done
+  expect other.shown() == "(12) - |45"
+}
+
+test "a deletion with only separators beyond it does nothing" {
+  var entry = Entry(field_of([("", "(99)")]))
+  entry.type_all("12")
+  entry.move_to(3)
+  expect entry.delete() == :skipped
+  entry.move_to(1)
+  expect entry.backspace() == :skipped
+  expect entry.shown() == "(|12)"
+}
+
+test "a deletion that switches to a shorter mask keeps the overflow" {
+  var entry = Entry(field_of([("", "999 999"), ("37", "9-99")]))
+  entry.type_all("437123")
+  entry.move_to(0)
+  expect entry.delete() == :done
+  expect (entry.shown(), entry.view.layout.status) == ("|3-7123", :mismatch)
+}
+
+test "a country code can be deleted and retyped" {
+  var entry = Entry(field_of([("", "99-99"), ("DE", "AA99 99"), ("GB", "AA9"), ("GR", "AA/9999")]))
+  entry.type_all("DE1234")
+  entry.move_to(2)
+  expect entry.backspace() == :done
+  expect (entry.shown(), entry.view.layout.status) == ("D|1234", :mismatch)
+  expect entry.backspace() == :done
+  entry.type_all("GR")
+  expect (entry.shown(), entry.view.layout.status) == ("GR/|1234", :complete)
+}
