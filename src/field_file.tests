@@ -1,0 +1,26 @@
+import ./lines { InvalidLine }
+
+test "each prefix becomes a choice" {
+  field = parse("# Accounts\nmask AA99 99   when de AT\n\nmask #99-99\n")
+  expect field.choices.map(
+    choice => "{Text.from_chars(choice.prefix)}:{choice.mask_number}:{choice.mask.source}"
+  ) == ["DE:1:AA99 99", "AT:1:AA99 99", ":2:#99-99"]
+}
+
+test "a mistake is named with its line" {
+  (line, message) = each(
+    ("AA99", `expected a line that starts with "mask"`),
+    ("mask when 1", "a mask needs at least one A, 9 or X"),
+    ("mask 9x when 1", `character 2 of the mask, "x", isn't A, 9, X, a bracket or a separator`),
+    ("mask 99 when", `"when" needs at least one prefix`),
+    ("mask 99", `only one mask may have no "when"`),
+    ("mask AA when DE de", `the prefix "DE" is already used`),
+    ("mask AA9 when DE, AT", `nothing that starts with "DE," fits this mask`),
+  )
+
+  var found: InvalidLine? = none
+  _ = parse("mask 9\n{line}") catch InvalidLine(invalid) { found = invalid }
+  expect found == InvalidLine { number: 2, message }
+}
+
+expect parse("# nothing yet\n") fails NoMasks {}

@@ -1,0 +1,29 @@
+// What field files and scripts have in common: a keyword on each line, blank lines and comments.
+
+// `rest` is all that follows the keyword, without the whitespace around it.
+pub data Line { number: Int, keyword: Str, rest: Str }
+
+pub data InvalidLine { number: Int, message: Text }
+
+pub fn Line.invalid(self, message: Str) -> InvalidLine { InvalidLine { number: @number, message } }
+
+const blank = ascii_set(" \t")
+
+pub fn read(text: Str) -> List<Line> {
+  var lines = List<Line>()
+  for at, untrimmed in text.lines() {
+    line = untrimmed.trim()
+    if line.is_empty() or line.starts_with("#") { continue }
+    end = line.find_in(blank) else line.size
+    lines.push(Line { number: at + 1, keyword: line[..end], rest: line[end..].trim() })
+  }
+
+  lines
+}
+
+test "comments and blank lines are left out, but counted" {
+  expect read("\u{feff}# note\r\n\r\n  paste\t1 # 2 \r\nend") == [
+    Line { number: 3, keyword: "paste", rest: "1 # 2" },
+    Line { number: 4, keyword: "end", rest: "" },
+  ]
+}
