@@ -1,0 +1,92 @@
+// Describes a field's masks in words.
+import ./field { Field }
+import ./mask { Mask, Step }
+
+// Joins items as in "a, b or c".
+fn either(items: [Text]) -> Text {
+  require items.size > 0
+
+  last = items.size - 1
+  if last == 0 { items[0] } else { items[..last].join(", ") + " or " + items[last] }
+}
+
+// Returns the sizes of the values that complete the mask, smallest first.
+pub fn complete_sizes(mask: Mask) -> List<Int> {
+  // Each step has the numbers of characters that can come before it.
+  var sizes = List.filled(mask.steps.size + 1, List<Int>())
+  sizes[0].push(0)
+  for at, step in mask.steps {
+    var before = replace(edit sizes[at], [])
+    before.sort()
+    before.dedup()
+    if step is :open(close_at) { sizes[close_at].extend(before) }
+    sizes[at + 1].append(before.map(size => if step is :place(_) { size + 1 } else { size }))
+  }
+
+  sizes[mask.steps.size]
+}
+
+fn describe_sizes(sizes: [Int]) -> Text {
+  var spans = List<(Int, Int)>()
+  for size in sizes {
+    if edit spans.last() is some(span) and span.1 + 1 == size {
+      span.1 = size
+    } else {
+      spans.push((size, size))
+    }
+  }
+
+  words = spans.map(((low, high)) => if low == high { "{low}" } else { "{low} to {high}" })
+  either(words) + if sizes == [1] { " character" } else { " characters" }
+}
+
+// Returns how many steps at the start are told as one phrase, such as "4 digits".
+fn run_size(steps: [Step]) -> Int {
+  match steps[0] {
+    :place(_) => steps.find_where(step => step != steps[0]) else steps.size
+    :separator(_) => steps.find_where(step => step is not :separator(_)) else steps.size
+    :open(_) | :close => 1
+  }
+}
+
+fn describe_steps(mask: Mask) -> Text {
+  symbols = mask.source.char_list()
+  var text = "", at = 0
+  while at < mask.steps.size {
+    step = mask.steps[at]
+    size = run_size(mask.steps[at..])
+    if at > 0 and step is not :close and mask.steps[at - 1] is not :open(_) { text.add(", ") }
+    text.add(match step {
+      :place(kind) => size.with_noun(kind.singular, kind.plural)
+      :separator(_) => "\"{Text.from_chars(symbols[at..at + size])}\""
+      :open(_) => "optionally ("
+      :close => ")"
+    })
+
+    at += size
+  }
+
+  text
+}
+
+fn describe_use(prefixes: [Text], is_only_mask: Bool) -> Text {
+  if prefixes != [""] { return "entries that start with {either(prefixes)}" }
+  if is_only_mask { "every entry" } else { "every other entry" }
+}
+
+pub fn describe(field: Field) -> Text {
+  masks = field.choices.chunks_by(choice => choice.mask_number)
+  sections = masks.map(choices => {
+    mask = choices[0].mask
+    prefixes = choices.map(choice => Text.from_chars(choice.prefix))
+    """
+      Mask {choices[0].mask_number}: {mask.source}
+        used for     {describe_use(prefixes, masks.size == 1)}
+        made of      {describe_steps(mask)}
+        complete at  {describe_sizes(complete_sizes(mask))}
+
+      """
+  })
+
+  sections.join("\n")
+}

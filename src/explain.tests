@@ -1,0 +1,12 @@
+fn sizes_of(source: Str) -> Text { describe_sizes(complete_sizes(Mask.parse(source))) }
+
+expect sizes_of("9") == "1 character"
+expect sizes_of("99[ 99][ 999]") == "2, 4 to 5 or 7 characters"
+expect sizes_of("99[ 99[ 999]]") == "2, 4 or 7 characters"
+expect sizes_of("[X]".repeat(140)) == "0 to 140 characters"
+
+expect describe_steps(Mask.parse("[A[XX]][9] - 99"))
+  == `optionally (1 letter, optionally (2 letters or digits)), optionally (1 digit), " - ", 2 digits`
+
+expect describe_use([""], true) == "every entry"
+expect describe_use(["A", "B", "C"], true) == "entries that start with A, B or C"
