@@ -5,6 +5,8 @@ pub data Line { number: Int, keyword: Str, rest: Str }
 
 pub data InvalidLine { number: Int, message: Text }
 
+pub fn InvalidLine.text(self) -> Text { "line {@number}: {@message}" }
+
 pub fn Line.invalid(self, message: Str) -> InvalidLine { InvalidLine { number: @number, message } }
 
 const blank = ascii_set(" \t")

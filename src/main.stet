@@ -6,10 +6,13 @@ import ./explain
 import ./field { Field }
 import ./field_file { NoMasks }
 import ./lines { InvalidLine }
+import ./replay
+import ./script { Action }
 
-// Explains the masks of an entry field.
+// Explains the masks of an entry field, and replays edits in it.
 type Command =
-  | explain(field: cli.FileOrDash)  // describe each mask in words
+  | explain(field: cli.FileOrDash)                         // describe each mask in words
+  | replay(field: cli.FileOrDash, script: cli.FileOrDash)  // show the entry after each edit
 
 Command is cli.Cli
 
@@ -38,21 +41,38 @@ fn read_field(file: cli.FileOrDash) -> Field {
   text = read_text(file)
   field_file.parse(text) catch e {
     fail match e {
-      InvalidLine(line) => invalid(file, "line {line.number}: {line.message}")
+      InvalidLine(line) => invalid(file, line.text())
       NoMasks(_) => invalid(file, "it has no masks")
     }
   }
 }
 
-fn print(text: Str) {
-  io.write_stdout(text) catch e {
-    fail Failure { trouble: :unwritable, message: "the output is incomplete: {e}" }
+fn read_script(file: cli.FileOrDash) -> List<Action> {
+  text = read_text(file)
+  script.parse(text) catch line { fail invalid(file, line.text()) }
+}
+
+fn with_output(fill: fn(fn([u8]) fails io.Error) fails io.Error) {
+  io.with_stdout(fill) catch e {
+    fail Failure { trouble: :unwritable, message: "the output is incomplete: {e.unquoted()}" }
   }
 }
 
 fn run(command: Command) {
   match command {
-    :explain(field) => print(explain.describe(read_field(field)))
+    :explain(field_name) => {
+      field = read_field(field_name)
+      with_output(add => add(explain.describe(field)))
+    }
+    :replay(field_name, script_name) => {
+      if field_name.file() is none and script_name.file() is none {
+        fail Failure { trouble: :unreadable, message: "only one file can be standard input" }
+      }
+
+      field = read_field(field_name)
+      actions = read_script(script_name)
+      with_output(add => replay.play(field, actions, row => add(row)))
+    }
   }
 }
 

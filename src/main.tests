@@ -41,3 +41,57 @@ test "a field that can't be used is reported" with scenarios {
     expect run_command("").exit_code == 2
   })
 }
+
+test "replay shows the entry after each edit" with scenarios {
+  input = """
+    type de89 x\u{1b}
+    backspace
+    paste 9 3704 001
+    paste 9 3704
+    left 5
+    delete
+    right 9223372036854775807
+    home
+    cursor 2
+    backspace 9223372036854775807
+    end
+    type 5
+    """
+  stdout = """
+    edit         display            cursor  value         mask  status
+    type d       "D|"               1       "D"           -     incomplete
+    type e       "DE|"              2       "DE"          1     incomplete
+    type 8       "DE8|"             3       "DE8"         1     incomplete
+    type 9       "DE89 |"           5       "DE89"        1     incomplete
+    type space   "DE89 |"           5       "DE89"        1     incomplete (no change)
+    type x       "DE89 |"           5       "DE89"        1     incomplete (refused: doesn't fit the mask)
+    type U+001B  "DE89 |"           5       "DE89"        1     incomplete (refused: doesn't fit the mask)
+    backspace    "DE8|"             3       "DE8"         1     incomplete
+    paste        "DE8|"             3       "DE8"         1     incomplete (refused: too long)
+    paste        "DE89 3704|"       9       "DE893704"    1     complete
+    left 5       "DE89| 3704"       4       "DE893704"    1     complete
+    delete       "DE89 |704"        5       "DE89704"     1     incomplete
+    right 9223372036854775807  "DE89 704|"        8       "DE89704"     1     incomplete
+    home         "|DE89 704"        0       "DE89704"     1     incomplete
+    cursor 2     "DE|89 704"        2       "DE89704"     1     incomplete
+    backspace    "D|89704"          1       "D89704"      2     mismatch
+    backspace    "|89-70-4"         0       "89704"       2     incomplete
+    backspace    "|89-70-4"         0       "89704"       2     incomplete (no change)
+    end          "89-70-4|"         7       "89704"       2     incomplete
+    type 5       "89-70-45|"        8       "897045"      2     complete
+
+    """
+  with_tool(() => {
+    expect run_command("replay account -", input: input) == CommandResult { stdout }
+  })
+}
+
+test "a script that can't be used replays nothing" with scenarios {
+  with_tool(() => {
+    expect run_command("replay account -", input: "type 1\npaste")
+      == complaint(1, "standard input: line 2: paste needs some text")
+    expect run_command("replay account nothing") == complaint(2, "nothing: no such file or folder")
+    expect run_command("replay - -", input: account)
+      == complaint(2, "only one file can be standard input")
+  })
+}

@@ -1,0 +1,97 @@
+// Plays a script on an empty field, and reports the entry after each edit or move.
+import unicode
+import ./entry { Entry, Outcome }
+import ./field { Field }
+import ./mask { cursor_mark }
+import ./script { Action }
+
+const headings: List<Text> = ["edit", "display", "cursor", "value", "mask", "status"]
+
+// The widths come from the masks, so that a row can be printed before the later ones are known.
+fn column_widths(field: Field) -> List<Int> {
+  var widths = headings.map(heading => Int(heading.size))
+  widths[0] = "type U+0000".size
+  for choice in field.choices {
+    widths[1] = max(widths[1], unicode.display_width(choice.mask.source) + `"|"`.size)
+    widths[3] = max(widths[3], choice.mask.capacity() + `""`.size)
+  }
+
+  widths
+}
+
+fn row(cells: [Text], widths: [Int]) -> Text {
+  var line = ""
+  for at, cell in cells { line.add(unicode.pad_end(cell, widths[at]) + "  ") }
+  "{line.trim_end()}\n"
+}
+
+fn cells(label: Str, outcome: Outcome, entry: Entry) -> List<Text> {
+  layout = entry.view.layout
+  display = layout.display[..entry.cursor] + [cursor_mark] + layout.display[entry.cursor..]
+  note = match outcome {
+    :done => ""
+    :skipped => " (no change)"
+    :refused(refusal) => " (refused: {refusal.message})"
+  }
+
+  [
+    label,
+    "\"{Text.from_chars(display)}\"",
+    "{entry.cursor}",
+    "\"{Text.from_chars(entry.value)}\"",
+    if entry.view.mask_number is some(number) { "{number}" } else { "-" },
+    "{layout.status.name}{note}",
+  ]
+}
+
+// Any other key is named by its code, since it could be invisible or look like a letter or a digit.
+fn key_name(key: Char) -> Text {
+  match key {
+    ' ' => "space"
+    '!'..='~' => "{key}"
+    else => "U+{Int(key).hex(4).upper_ascii()}"
+  }
+}
+
+fn perform<E>(edit entry: Entry, action: Action, report: fn(List<Text>) fails E) {
+  match action {
+    :type_keys(keys) => for key in keys.chars {
+      outcome = entry.type_key(key)
+      report(cells("type {key_name(key)}", outcome, entry))
+    }
+    :paste(text) => {
+      outcome = entry.paste(text.char_list())
+      report(cells("paste", outcome, entry))
+    }
+    :backspace(presses) | :delete(presses) => for _ in 0..presses {
+      (label, outcome) = if action is :delete(_) {
+        ("delete", entry.delete())
+      } else {
+        ("backspace", entry.backspace())
+      }
+
+      report(cells(label, outcome, entry))
+      if outcome is :skipped { break }  // Every further press would do nothing too.
+    }
+    :left(presses) => report(move(edit entry, "left {presses}", entry.cursor - presses))
+    :right(presses) =>
+      report(move(edit entry, "right {presses}", entry.cursor.saturating_add(presses)))
+    :home => report(move(edit entry, "home", 0))
+    :end => report(move(edit entry, "end", entry.view.layout.display.size))
+    :cursor(position) => report(move(edit entry, "cursor {position}", position))
+  }
+}
+
+fn move(edit entry: Entry, label: Str, position: Int) -> List<Text> {
+  entry.move_to(position)
+  cells(label, :done, entry)
+}
+
+pub fn play<E>(field: Field, actions: [Action], print: fn(Str) fails E) {
+  widths = column_widths(field)
+  print(row(headings, widths))
+  var entry = Entry(field)
+  for action in actions {
+    perform(edit entry, action, texts => print(row(texts, widths)))
+  }
+}
