@@ -1,3 +1,6 @@
+import ./helpers
+import ./model
+
 fn sizes_of(source: Str) -> Text { describe_sizes(complete_sizes(Mask.parse(source))) }
 
 expect sizes_of("9") == "1 character"
@@ -10,3 +13,10 @@ expect describe_steps(Mask.parse("[A[XX]][9] - 99"))
 
 expect describe_use([""], true) == "every entry"
 expect describe_use(["A", "B", "C"], true) == "entries that start with A, B or C"
+
+test "every small mask's sizes agree with the model" {
+  for mask in helpers.small_masks() {
+    sizes = Set.of(model.shapes(mask.source).map(shape => model.places(shape)))
+    expect complete_sizes(mask) == sizes.keys().sorted()
+  }
+}

@@ -10,3 +10,23 @@ pub fn field_of(masks: [(Str, Str)]) -> Field {
 
   field
 }
+
+// Returns every text of up to `max_size` of these characters.
+pub fn all_texts(alphabet: Str, max_size: Int) -> List<Text> {
+  var texts: List<Text> = [""]
+  if max_size == 0 { return texts }
+  for rest in all_texts(alphabet, max_size - 1) {
+    for first in alphabet.chars { texts.push("{first}{rest}") }
+  }
+
+  texts
+}
+
+pub fn small_masks() -> List<Mask> {
+  var masks = List<Mask>()
+  for source in all_texts("9X-[]", 7) {
+    masks.push(Mask.parse(source) catch _ { continue })
+  }
+
+  masks
+}

@@ -1,3 +1,6 @@
+import ./helpers
+import ./model
+
 fn shown(source: Str, value: Str) -> (Text, Status) {
   layout = lay_out(Mask.parse(source), value.char_list())
   (Text.from_chars(layout.display), layout.status)
@@ -43,4 +46,15 @@ test "characters that don't fit are still shown" {
 
 test "many optional parts don't multiply the work" {
   expect shown("[9]".repeat(100) + "-A", "1".repeat(50) + "B") == ("1".repeat(50) + "-B", :complete)
+}
+
+test "every small mask and value agree with the model" {
+  values = helpers.all_texts("1B", 4)
+  for mask in helpers.small_masks() {
+    for value in values {
+      layout = lay_out(mask, value.char_list())
+      expect (Text.from_chars(layout.display), "{layout.status.name}")
+        == model.format(mask.source, value)
+    }
+  }
 }
