@@ -20,6 +20,13 @@ pub fn Kind.accepts(self, char: Char) -> Bool {
 
 pub fn is_storable(char: Char) -> Bool { char is 'A'..='Z' | '0'..='9' }
 
+// Returns a display without its separators.
+pub spec fn bare(display: [Char]) -> [Char] { display.filter(is_storable) }
+
+pub spec fn all_storable(value: [Char]) -> Bool {
+  every char in value { is_storable(char) }
+}
+
 test "each kind takes exactly its own characters" {
   samples = "/09:@AZ[az -É٣".char_list()
   taken = Kind.all.map(kind => Text.from_chars(samples.filter(char => kind.accepts(char))))

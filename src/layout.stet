@@ -1,4 +1,6 @@
 // Lays a value out in a mask, which means deciding which optional parts it uses.
+import ./characters { all_storable, bare, is_storable }
+import ./matching { begins, fills }
 import ./mask { Mask, Step }
 
 pub type Status =
@@ -8,12 +10,46 @@ pub type Status =
 
 pub data Layout { display: List<Char>, status: Status }
 
-// Scores the best reading from each step with each number of characters already placed. A reading's
-// score is how many characters it places in all, plus one if it's complete. Trying the readings one
-// by one would take twice as long for each optional part.
+// Scores the best reading from step `at`, with `placed` characters already placed. A reading's
+// score is how many characters it places in all, plus one if it's complete.
+spec fn best_score(mask: Mask, value: [Char], at: Int, placed: Int) -> Int {
+  require 0 <= at, 0 <= placed <= value.size
+  decreases mask.steps.size - at
+  claim placed <= result <= value.size + 1
+  claim (result > value.size) == fills(mask, value, at, placed)
+  claim (result >= value.size) == begins(mask, value, at, placed)
+
+  if at >= mask.steps.size {
+    return if placed == value.size { placed + 1 } else { placed }
+  }
+
+  match mask.steps[at] {
+    :place(kind) if placed < value.size and kind.accepts(value[placed]) =>
+      best_score(mask, value, at + 1, placed + 1)
+    :place(_) => placed
+    :open(close_at) =>
+      max(best_score(mask, value, at + 1, placed), best_score(mask, value, close_at + 1, placed))
+    :separator(_) | :close => best_score(mask, value, at + 1, placed)
+  }
+}
+
+spec fn is_row(row: [Int], mask: Mask, value: [Char], at: Int) -> Bool {
+  at >= 0
+    and row.size == value.size + 1
+    and every placed, score in row { score == best_score(mask, value, at, placed) }
+}
+
+// Makes a table of every `best_score`. Trying the readings one by one would take twice as long for
+// each optional part.
 fn best_scores(mask: Mask, value: [Char]) -> List<List<Int>> {
+  claim result.size == mask.steps.size + 1
+  claim every at, row in result { is_row(row, mask, value, at) }
+
   var scores = List.filled(mask.steps.size + 1, List<Int>())
   for at in reverse 0..scores.size {
+    invariant scores.size == mask.steps.size + 1
+    invariant every done in at..scores.size { is_row(scores[done], mask, value, done) }
+
     scores[at] = List.filled_by(value.size + 1, placed => match mask.steps.get(at) {
       none => if placed == value.size { placed + 1 } else { placed }
       some(:place(kind)) => {
@@ -30,8 +66,12 @@ fn best_scores(mask: Mask, value: [Char]) -> List<List<Int>> {
 
 // Follows the best reading. Characters that it can't place are shown after it, as they are.
 fn display_of(mask: Mask, value: [Char], scores: [List<Int>]) -> List<Char> {
+  claim if all_storable(value) { bare(result) == value }
+
   var display = List<Char>(), at = 0, placed = 0
   while at < mask.steps.size {
+    invariant 0 <= placed <= value.size and bare(display) == value[..placed]
+
     match mask.steps[at] {
       :place(kind) => {
         if placed == value.size or not kind.accepts(value[placed]) { break }
@@ -54,6 +94,10 @@ fn display_of(mask: Mask, value: [Char], scores: [List<Int>]) -> List<Char> {
 }
 
 pub fn lay_out(mask: Mask, value: [Char]) -> Layout {
+  claim if all_storable(value) { bare(result.display) == value }
+  claim (result.status == :complete) == fills(mask, value, 0, 0)
+  claim (result.status != :mismatch) == begins(mask, value, 0, 0)
+
   scores = best_scores(mask, value)
   score = scores[0][0]
   Layout {
