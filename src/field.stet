@@ -1,12 +1,20 @@
 // A field's masks, and the choice among them by a value's first characters.
-import ./characters { is_storable }
+import ./characters { all_storable, bare, is_storable }
 import ./layout { Layout, lay_out }
 import ./mask { Mask }
+import ./matching { beginning_is_held, begins, fills }
 
 // A mask has one of these for each of its prefixes. The default mask's prefix is empty.
 pub data Choice { prefix: List<Char>, mask_number: Int, mask: Mask }
 
 pub type Field { pub readonly choices: List<Choice> }
+  // No two masks have the same prefix, so a value never has two to choose from.
+  claim every later, choice in @choices {
+    every earlier in 0..later { @choices[earlier].prefix != choice.prefix }
+  }
+  claim every choice in @choices {
+    all_storable(choice.prefix) and choice.prefix.size <= choice.mask.capacity()
+  }
 
 pub type InvalidPrefix = already_used(Text) | does_not_fit(Text)
 
@@ -27,18 +35,52 @@ pub fn Field.add(edit self, take choice: Choice) {
   }
 
   if not choice.suits(choice.prefix) { fail InvalidPrefix.does_not_fit(prefix) }
+  proof beginning_is_held(choice.mask, choice.prefix, 0, 0)
   @choices.push(choice)
 }
 
-fn Choice.suits(self, value: [Char]) -> Bool { lay_out(@mask, value).status != :mismatch }
+fn Choice.suits(self, value: [Char]) -> Bool {
+  claim result == begins(@mask, value, 0, 0)
+
+  lay_out(@mask, value).status != :mismatch
+}
 
 // Returns true if the value is the beginning of this prefix, but not yet all of it.
 fn Choice.is_ahead_of(self, value: [Char]) -> Bool {
   value.size < @prefix.size and @prefix.starts_with(value)
 }
 
-// Returns the choice with the longest prefix that the value starts with.
+// The choice has the longest prefix that the value starts with.
+pub spec fn Field.chooses(self, choice: Choice, value: [Char]) -> Bool {
+  value.starts_with(choice.prefix) and every other in @choices {
+    if value.starts_with(other.prefix) { other.prefix.size <= choice.prefix.size }
+  }
+}
+
+// The value is partway through the choice's prefix, or chooses it and suits its mask so far.
+pub spec fn Field.leads_to(self, choice: Choice, value: [Char]) -> Bool {
+  is_partway = choice.prefix.starts_with(value) and value != choice.prefix
+  is_partway or (@chooses(choice, value) and begins(choice.mask, value, 0, 0))
+}
+
+pub spec fn Field.fits(self, value: [Char]) -> Bool {
+  any choice in @choices { @leads_to(choice, value) }
+}
+
+pub spec fn Field.can_hold(self, head: [Char], size: Int) -> Bool {
+  any choice in @choices { @leads_to(choice, head) and size <= choice.mask.capacity() }
+}
+
+pub spec fn Field.is_filled_by(self, value: [Char]) -> Bool {
+  any choice in @choices { @chooses(choice, value) and fills(choice.mask, value, 0, 0) }
+}
+
 pub fn Field.choose(self, value: [Char]) -> Choice? {
+  claim if result is some(choice) { @choices.has(choice) and @chooses(choice, value) }
+  claim every choice in @choices {
+    if @chooses(choice, value) { result == choice }
+  }
+
   @choices.filter(choice => value.starts_with(choice.prefix)).max_by(choice => choice.prefix.size)
 }
 
@@ -46,6 +88,10 @@ pub fn Field.choose(self, value: [Char]) -> Choice? {
 pub data View { layout: Layout, mask_number: Int? }
 
 pub fn Field.view(self, value: [Char]) -> View {
+  claim if all_storable(value) { bare(result.layout.display) == value }
+  claim (result.layout.status == :complete) == @is_filled_by(value)
+  claim (result.layout.status != :mismatch) == @fits(value)
+
   is_undecided = @choices.any(choice => choice.is_ahead_of(value))
   if @choose(value) is some(choice) {
     layout = lay_out(choice.mask, value)
@@ -73,6 +119,8 @@ pub table Refusal | message: Str {
 
 // Returns why the value doesn't fit the field, or none if it does.
 pub fn Field.refusal(self, value: [Char]) -> Refusal? {
+  claim (result is none) == @fits(value)
+
   if @view(value).layout.status != :mismatch { return none }
   choice = @choose(value) else return :no_mask
   is_too_long = value.count(is_storable) > choice.mask.capacity()
@@ -81,9 +129,24 @@ pub fn Field.refusal(self, value: [Char]) -> Refusal? {
 
 // Returns true if a value that starts with `head` could get a mask that holds `size` characters.
 pub fn Field.has_room(self, head: [Char], size: Int) -> Bool {
+  claim result == @can_hold(head, size)
+
   if @choose(head) is some(choice) and size <= choice.mask.capacity() and choice.suits(head) {
     return true
   }
 
   @choices.any(choice => choice.is_ahead_of(head) and size <= choice.mask.capacity())
+}
+
+pub proof fn fitting_value_is_held(field: Field, value: [Char]) {
+  require field.fits(value)
+  claim all_storable(value) and field.can_hold(value, value.size)
+
+  prove every choice in field.choices {
+    if begins(choice.mask, value, 0, 0) {
+      all_storable(value) and value.size <= choice.mask.capacity()
+    }
+  } by {
+    if begins(choice.mask, value, 0, 0) { beginning_is_held(choice.mask, value, 0, 0) }
+  }
 }

@@ -1,5 +1,6 @@
 // What it means for a value to match a mask. These definitions are only used in claims. Each is
 // about the mask's steps from `at` on, and the value's characters from `placed` on.
+import ./characters { all_storable }
 import ./mask { Mask }
 
 // The characters fill every place, with each optional part used wholly or not at all.
@@ -29,5 +30,20 @@ pub spec fn begins(mask: Mask, value: [Char], at: Int, placed: Int) -> Bool {
     :open(close_at) =>
       begins(mask, value, at + 1, placed) or begins(mask, value, close_at + 1, placed)
     :separator(_) | :close => begins(mask, value, at + 1, placed)
+  }
+}
+
+pub proof fn beginning_is_held(mask: Mask, value: [Char], at: Int, placed: Int) {
+  require 0 <= at <= mask.steps.size, 0 <= placed <= value.size, begins(mask, value, at, placed)
+  decreases mask.steps.size - at
+  claim all_storable(value[placed..])
+  claim value.size - placed <= mask.steps[at..].count(step => step is :place(_))
+
+  if placed == value.size { return }
+  match mask.steps[at] {
+    :place(_) => beginning_is_held(mask, value, at + 1, placed + 1)
+    :open(close_at) if not begins(mask, value, at + 1, placed) =>
+      beginning_is_held(mask, value, close_at + 1, placed)
+    else => beginning_is_held(mask, value, at + 1, placed)
   }
 }
