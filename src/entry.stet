@@ -1,7 +1,7 @@
 // What the user has entered in a field, and the edits that change it. Edits work on the bare value,
 // and the display is worked out from it afresh, so a change of mask has nothing to convert.
-import ./characters { is_storable }
-import ./field { Field, Refusal, View }
+import ./characters { all_storable, bare, is_storable }
+import ./field { Field, Refusal, View, fitting_value_is_held }
 
 pub type Entry {
   pub readonly field: Field,
@@ -9,13 +9,22 @@ pub type Entry {
   pub readonly view: View,
   pub readonly cursor: Int,  // how many characters of the display are before it
 } where 0 <= cursor <= view.layout.display.size
+  // What the user sees, without its separators, is the value that's stored.
+  claim all_storable(@value) and bare(@view.layout.display) == @value
+  claim (@view.layout.status == :complete) == @field.is_filled_by(@value)
+  claim (@view.layout.status != :mismatch) == @field.fits(@value)
 
 pub type Outcome = done | skipped | refused(Refusal)
 
 // Returns the last position in the display that has `count` entered characters before it.
 fn position_after(display: [Char], count: Int) -> Int {
+  claim 0 <= result <= display.size
+  claim if 0 <= count <= bare(display).size { bare(display[..result]).size == count }
+
   var seen = 0
   for at, char in display {
+    invariant seen == bare(display[..at]).size and (count < 0 or seen <= count)
+
     if is_storable(char) {
       if seen == count { return at }
       seen += 1
@@ -30,10 +39,23 @@ pub fn Entry.new(take field: Field) -> Entry {
   Entry { field, value: [], cursor: position_after(view.layout.display, 0), view }
 }
 
-// Returns how many entered characters are before the cursor.
-fn Entry.caret(self) -> Int { @view.layout.display[..@cursor].count(is_storable) }
+// The entered characters that the user sees on each side of the cursor.
+pub spec fn Entry.before_cursor(self) -> [Char] { bare(@view.layout.display[..@cursor]) }
+pub spec fn Entry.after_cursor(self) -> [Char] { bare(@view.layout.display[@cursor..]) }
+
+// Returns where the cursor is in the value.
+fn Entry.caret(self) -> Int {
+  claim 0 <= result <= @value.size
+  claim @value[..result] == @before_cursor() and @value[result..] == @after_cursor()
+
+  @view.layout.display[..@cursor].count(is_storable)
+}
 
 fn Entry.set(edit self, take value: List<Char>, caret: Int) {
+  proved require all_storable(value), 0 <= caret <= value.size
+  claim @value == old value and @field == old @field
+  claim @before_cursor() == @value[..caret] and @after_cursor() == @value[caret..]
+
   view = @field.view(value)
   self = Entry { ..self, value, cursor: position_after(view.layout.display, caret), view }
 }
@@ -42,21 +64,45 @@ fn Entry.set(edit self, take value: List<Char>, caret: Int) {
 // could retype a country code, since the digits after it are out of place until both letters are
 // in.
 pub fn Entry.type_key(edit self, key: Char) -> Outcome {
+  spec wanted = (old self).before_cursor() + [key.upper_ascii()]
+  claim (result == :done)
+    == (not @field.skips(key) and @field.can_hold(wanted, (old @value).size + 1))
+  claim if result == :done {
+    @before_cursor() == wanted and @after_cursor() == (old self).after_cursor()
+  } else {
+    self == old self
+  }
+
   if @field.skips(key) { return :skipped }
   caret = @caret()
   head = @value[..caret] + [key.upper_ascii()]
   if @field.refusal(head) is some(refusal) { return :refused(refusal) }
   if not @field.has_room(head, @value.size + 1) { return :refused(:too_long) }
+  proof fitting_value_is_held(@field, head)
   @set(head + @value[caret..], caret + 1)
   :done
 }
 
 pub fn Entry.paste(edit self, text: [Char]) -> Outcome {
+  spec entered = text.filter(char => not (old @field).skips(char)).map(char => char.upper_ascii())
+  spec whole = (old self).before_cursor() + entered + (old self).after_cursor()
+  claim (result == :done) == (entered.size > 0 and @field.fits(whole))
+
+  // It goes in whole or not at all, and never leaves more than the mask has places for.
+  claim if result == :done {
+    @value == whole and @after_cursor() == (old self).after_cursor()
+  } else {
+    self == old self
+  }
+
+  claim if result == :done { @field.can_hold(@value, @value.size) }
+
   pasted = text.filter(char => not @field.skips(char)).map(char => char.upper_ascii())
   if pasted.is_empty() { return :skipped }
   caret = @caret()
   value = @value[..caret] + pasted + @value[caret..]
   if @field.refusal(value) is some(refusal) { return :refused(refusal) }
+  proof fitting_value_is_held(@field, value)
   @set(value, caret + pasted.size)
   :done
 }
@@ -65,6 +111,10 @@ pub fn Entry.paste(edit self, text: [Char]) -> Outcome {
 fn Entry.remove(edit self, at: Int) { @set(@value[..at] + @value[at + 1..], at) }
 
 pub fn Entry.backspace(edit self) -> Outcome {
+  spec before = (old self).before_cursor()
+  claim @before_cursor() == before[..max(before.size - 1, 0)]
+  claim @after_cursor() == (old self).after_cursor()
+
   caret = @caret()
   if caret == 0 { return :skipped }
   @remove(caret - 1)
@@ -72,6 +122,10 @@ pub fn Entry.backspace(edit self) -> Outcome {
 }
 
 pub fn Entry.delete(edit self) -> Outcome {
+  spec after = (old self).after_cursor()
+  claim @before_cursor() == (old self).before_cursor()
+  claim @after_cursor() == after[min(after.size, 1)..]
+
   caret = @caret()
   if caret == @value.size { return :skipped }
   @remove(caret)
@@ -80,5 +134,7 @@ pub fn Entry.delete(edit self) -> Outcome {
 
 // Stops at either end of the display.
 pub fn Entry.move_to(edit self, position: Int) {
+  claim @value == old @value and @view == old @view
+
   @cursor = position.clamp(0, @view.layout.display.size)
 }

@@ -130,3 +130,10 @@ test "a country code can be deleted and retyped" {
   entry.type_all("GR")
   expect (entry.shown(), entry.view.layout.status) == ("GR/|1234", :complete)
 }
+
+test "room only counts in a mask that the key suits" {
+  var entry = Entry(field_of([("", "AA999"), ("12", "99")]))
+  entry.type_all("BC")
+  entry.move_to(0)
+  expect entry.type_key('1') == :refused(:too_long)
+}
