@@ -1,7 +1,7 @@
 // What the user has entered in a field, and the edits that change it. Edits work on the bare value,
 // and the display is worked out from it afresh, so a change of mask has nothing to convert.
 import ./characters { all_storable, bare, is_storable }
-import ./field { Field, Refusal, View, fitting_value_is_held }
+import ./field { Field, Refusal, View }
 
 pub type Entry {
   pub readonly field: Field,
@@ -78,7 +78,6 @@ pub fn Entry.type_key(edit self, key: Char) -> Outcome {
   head = @value[..caret] + [key.upper_ascii()]
   if @field.refusal(head) is some(refusal) { return :refused(refusal) }
   if not @field.has_room(head, @value.size + 1) { return :refused(:too_long) }
-  proof fitting_value_is_held(@field, head)
   @set(head + @value[caret..], caret + 1)
   :done
 }
@@ -102,7 +101,6 @@ pub fn Entry.paste(edit self, text: [Char]) -> Outcome {
   caret = @caret()
   value = @value[..caret] + pasted + @value[caret..]
   if @field.refusal(value) is some(refusal) { return :refused(refusal) }
-  proof fitting_value_is_held(@field, value)
   @set(value, caret + pasted.size)
   :done
 }

@@ -120,8 +120,11 @@ pub table Refusal | message: Str {
 // Returns why the value doesn't fit the field, or none if it does.
 pub fn Field.refusal(self, value: [Char]) -> Refusal? {
   claim (result is none) == @fits(value)
+  claim if result is none { all_storable(value) and @can_hold(value, value.size) }
 
-  if @view(value).layout.status != :mismatch { return none }
+  // This looks at sizes first, so a huge paste is refused without being laid out.
+  proof fitting_value_is_held(self, value)
+  if @has_room(value, value.size) { return none }
   choice = @choose(value) else return :no_mask
   is_too_long = value.count(is_storable) > choice.mask.capacity()
   if is_too_long { :too_long } else { :wrong_character }
@@ -138,9 +141,8 @@ pub fn Field.has_room(self, head: [Char], size: Int) -> Bool {
   @choices.any(choice => choice.is_ahead_of(head) and size <= choice.mask.capacity())
 }
 
-pub proof fn fitting_value_is_held(field: Field, value: [Char]) {
-  require field.fits(value)
-  claim all_storable(value) and field.can_hold(value, value.size)
+proof fn fitting_value_is_held(field: Field, value: [Char]) {
+  claim if field.fits(value) { all_storable(value) and field.can_hold(value, value.size) }
 
   prove every choice in field.choices {
     if begins(choice.mask, value, 0, 0) {

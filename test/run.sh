@@ -1,0 +1,39 @@
+#!/bin/sh
+# Runs the built program, $PROGRAM, on real files and on large inputs. It starts in an empty folder.
+set -eu
+
+# Replays standard input in the field, and compares the last row, apart from its padding.
+expect_last_row() {
+  "$PROGRAM" replay field - > out
+  row=$(tail -n 1 out | tr -s ' ')
+  [ "$row" = "$1" ] || { echo "expected: $1"; echo "but got: $row"; exit 1; }
+}
+
+# Prints the text that many times.
+repeat() { yes "$1" | head -n "$2" | tr -d '\n'; }
+
+echo 'mask AA99 9999 9999[ 9999]' > field
+"$PROGRAM" explain field > out
+grep -qF 'complete at  12 or 16 characters' out
+
+# A whole document on the clipboard.
+{ printf 'type DE89\npaste '; repeat 1234567890 1000000; } |
+  expect_last_row 'paste "DE89 |" 5 "DE89" 1 incomplete (refused: too long)'
+
+# A long session has a row for every edit.
+yes "$(printf 'type DE89370400\nbackspace 10')" | head -n 10000 |
+  expect_last_row 'backspace "|" 0 "" 1 incomplete'
+[ "$(wc -l < out)" -eq 100001 ]
+
+# A free-form reference, with 2^139 ways to use its optional parts.
+echo "mask X$(repeat '[X]' 139)" > field
+full=$(repeat 7 140)
+echo "type ${full}7" |
+  expect_last_row "type 7 \"$full|\" 140 \"$full\" 1 complete (refused: too long)"
+
+if [ -w /dev/full ]; then
+  code=0
+  "$PROGRAM" explain field > /dev/full 2> err || code=$?
+  [ "$code" -eq 3 ]
+  grep -qF 'the output is incomplete' err
+fi
