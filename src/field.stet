@@ -108,6 +108,8 @@ pub fn Field.view(self, value: [Char]) -> View {
 
 // Returns true for what the user may type or paste between characters, which is never stored.
 pub fn Field.skips(self, char: Char) -> Bool {
+  claim if char is 'A'..='Z' | 'a'..='z' | '0'..='9' { not result }
+
   char.is_space() or @choices.any(choice => choice.mask.has_separator(char))
 }
 

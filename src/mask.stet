@@ -2,7 +2,7 @@
 import unicode
 import ./characters { Kind, is_storable }
 
-pub type Separator = Char where not is_storable(it)
+pub type Separator = Char where not is_storable(it.upper_ascii())
 
 // What one character of a mask means.
 pub type Step =
