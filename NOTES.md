@@ -19,3 +19,23 @@
 4. A paste goes in whole or not at all, and one that's too long is refused.
 5. An entry is called complete only when it fills the mask that its first characters choose.
 6. The cursor stays inside the text, and after an edit it's still where I was working.
+
+## Other rules
+- A key is accepted if the characters up to it suit a mask that they choose, or are on the way to
+  choosing, and that mask has room for the whole value. Nothing is overwritten or pushed off the end.
+- A value that doesn't fit the mask it chose never falls back on a mask with a shorter prefix.
+- Part of a prefix, such as the `D` of `DE`, is shown bare and is incomplete, unless it already fits
+  another mask that it chooses. The replay's mask column has `-` while no mask is in use.
+- A separator appears as soon as the place before it is filled, so one that begins a mask is shown
+  in the empty field. One that begins an optional part waits until the part is used.
+- If optional parts allow several readings, a complete one wins, and then the one that uses the
+  earliest part.
+- In a mismatch, the characters from the first that has no place are shown without separators.
+- After an edit, the cursor rests after any separators that are next to it. An edit that's refused,
+  or that changes nothing, doesn't move it. A move stops at either end of the display.
+- Each key and each deletion gets a row, and a move gets one whatever its count. A repeated deletion
+  stops after the first press that removes nothing.
+- A mask needs a place, and so does each optional part, outside the parts nested in it. A mask can't
+  begin or end with a space. A prefix is written without separators, in either case, has to fit its
+  mask, and may be used once.
+- A script with a mistake in it is not replayed at all.
