@@ -10,6 +10,7 @@ pub table Kind    | symbol: Char | singular: Str     | plural: Str {
 
 pub fn Kind.accepts(self, char: Char) -> Bool {
   claim if result { is_storable(char) }
+  claim result == ((self != :digit and is_capital(char)) or (self != :letter and is_digit(char)))
 
   match self {
     :letter => char is 'A'..='Z'
@@ -18,7 +19,15 @@ pub fn Kind.accepts(self, char: Char) -> Bool {
   }
 }
 
-pub fn is_storable(char: Char) -> Bool { char is 'A'..='Z' | '0'..='9' }
+pub fn is_storable(char: Char) -> Bool {
+  claim result == (is_capital(char) or is_digit(char))
+
+  char is 'A'..='Z' | '0'..='9'
+}
+
+// Other claims call the two functions above, so these hold them to the rule.
+spec fn is_capital(char: Char) -> Bool { 'A' <= char <= 'Z' }
+spec fn is_digit(char: Char) -> Bool { '0' <= char <= '9' }
 
 // Returns a display without its separators.
 pub spec fn bare(display: [Char]) -> [Char] { display.filter(is_storable) }

@@ -1,6 +1,7 @@
 // Reads a mask such as `AA99 9999[ 9999]`.
 import unicode
 import ./characters { Kind, is_storable }
+import ./notation { depth, is_place, is_read_as, is_separator, means }
 
 pub type Separator = Char where not is_storable(it.upper_ascii())
 
@@ -15,6 +16,8 @@ pub type Mask { pub readonly source: Text, pub readonly steps: List<Step> }
   where every at, step in steps {
     if step is :open(close_at) { at <= close_at < steps.size }
   }
+  // The steps say just what the source does, so a claim about them is about the mask as written.
+  claim is_read_as(@source.char_list(), @steps)
 
 pub table Problem | message: Str {
   unknown_symbol  | "isn't A, 9, X, a bracket or a separator"
@@ -45,8 +48,24 @@ fn can_separate(symbol: Char) -> Bool {
 type OpenPart { at: Int, has_place: Bool = false }
 
 pub fn Mask.parse(source: Str) -> Mask {
+  claim if succeeds { result.source == source }
+
+  symbols = source.char_list()
   var steps = List<Step>(), open_parts = List<OpenPart>()
-  for at, symbol in source.char_list() {
+  for at, symbol in symbols {
+    invariant steps.size == at and open_parts.size == depth(symbols, at)
+    invariant every level, part in open_parts {
+      0 <= part.at < at and symbols[part.at] == '[' and depth(symbols, part.at) == level
+    }
+
+    invariant every level, part in open_parts {
+      every inside in part.at + 1..at + 1 { depth(symbols, inside) > level }
+    }
+
+    invariant every done, step in steps {
+      means(symbols, done, step) or open_parts.any(part => part.at == done)
+    }
+
     if Kind.all.first_where(kind => kind.symbol == symbol) is some(kind) {
       if edit open_parts.last() is some(part) { part.has_place = true }
       steps.push(:place(kind))
@@ -71,8 +90,14 @@ pub fn Mask.parse(source: Str) -> Mask {
 }
 
 // Returns the most characters that the mask can hold.
-pub fn Mask.capacity(self) -> Int { @steps.count(step => step is :place(_)) }
+pub fn Mask.capacity(self) -> Int {
+  claim result == @source.char_list().count(is_place)
+
+  @steps.count(step => step is :place(_))
+}
 
 pub fn Mask.has_separator(self, char: Char) -> Bool {
+  claim result == (is_separator(char) and @source.char_list().has(char))
+
   @steps.any(step => step is :separator(separator) and separator == char)
 }

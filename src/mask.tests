@@ -1,3 +1,6 @@
+import ./helpers
+import ./model
+
 fn complaint(source: Str) -> Text {
   _ = Mask.parse(source) catch invalid { return invalid.message() }
   "none"
@@ -33,4 +36,22 @@ test "other letters, digits and invisible characters aren't separators" {
   symbol = each("a", "B", "0", "é", "|", "\t", "\u{200b}")
   expect complaint("9{symbol}")
     == "character 2 of the mask, \"{symbol}\", isn't A, 9, X, a bracket or a separator"
+}
+
+// The tests of layouts use the masks that parse, so they wouldn't miss one that's wrongly refused.
+test "every small text is accepted exactly when the model takes it for a mask" {
+  for source in helpers.all_texts("9-[]", 8) {
+    expect (source, complaint(source) == "none") == (source, model.is_mask(source))
+  }
+}
+
+test "the ASCII separators are the space, and all punctuation but brackets and the cursor's mark" {
+  var separators = ""
+  for code in 0..128 {
+    symbol = Char(u8(code))
+    mask = Mask.parse("9{symbol}9") catch _ { continue }
+    if mask.has_separator(symbol) { separators.push_char(symbol) }
+  }
+
+  expect separators == " !\"#$%&'()*+,-./:;<=>?@\\^_`\{}~"
 }

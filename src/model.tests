@@ -12,6 +12,18 @@ pub fn shapes(mask: Str) -> List<Text> {
 
 pub fn places(mask: Str) -> Int { mask.bytes.count(symbol => "A9X".has(symbol)) }
 
+// Takes out the innermost optional parts, one at a time, each of which needs a place.
+pub fn is_mask(text: Str) -> Bool {
+  var rest: Text = text
+  while rest.find(']') is some(close) {
+    open = rest[..close].find_last('[') else return false
+    if places(rest[open..close]) == 0 { return false }
+    rest = rest[..open] + rest[close + 1..]
+  }
+
+  not rest.has('[') and places(text) > 0
+}
+
 fn takes(symbol: u8, char: u8) -> Bool {
   (char.is_letter() and symbol != '9') or (char.is_digit() and symbol != 'A')
 }
