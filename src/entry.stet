@@ -67,7 +67,8 @@ fn Entry.set(edit self, take value: List<Char>, caret: Int) {
 pub fn Entry.type_key(edit self, key: Char) -> Outcome {
   spec wanted = (old self).before_cursor() + [key.upper_ascii()]
   claim (result == :done)
-    == (not @field.skips(key) and @field.can_hold(wanted, (old @value).size + 1))
+    == (not @field.is_filler(key) and @field.can_hold(wanted, (old @value).size + 1))
+  claim (result == :skipped) == @field.is_filler(key)
   claim if result == :done {
     @before_cursor() == wanted and @after_cursor() == (old self).after_cursor()
   } else {
@@ -84,9 +85,10 @@ pub fn Entry.type_key(edit self, key: Char) -> Outcome {
 }
 
 pub fn Entry.paste(edit self, text: [Char]) -> Outcome {
-  spec entered = text.filter(char => not (old @field).skips(char)).map(char => char.upper_ascii())
+  spec entered = (old @field).entered(text)
   spec whole = (old self).before_cursor() + entered + (old self).after_cursor()
   claim (result == :done) == (entered.size > 0 and @field.fits(whole))
+  claim (result == :skipped) == (entered.size == 0)
 
   // It goes in whole or not at all, and never leaves more than the mask has places for.
   claim if result == :done {
@@ -96,6 +98,11 @@ pub fn Entry.paste(edit self, text: [Char]) -> Outcome {
   }
 
   claim if result == :done { @field.can_hold(@value, @value.size) }
+
+  // Whatever the field's separators are, no letter or digit of the text is left out.
+  claim if result == :done {
+    @value.size == (old @value).size + text.count(char => is_storable(char.upper_ascii()))
+  }
 
   pasted = text.filter(char => not @field.skips(char)).map(char => char.upper_ascii())
   if pasted.is_empty() { return :skipped }

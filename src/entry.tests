@@ -82,6 +82,15 @@ test "a stray character refuses the whole paste" {
   expect entry.shown() == "|"
 }
 
+test "only the field's own separators are skipped" {
+  var entry = Entry(field_of([("", "99.99"), ("37", "99[·99]")]))
+  stray = each('/', '-', ',', '[', ']', '|')
+  expect entry.type_key(stray) == :refused(:wrong_character)
+  expect entry.paste_text("1{stray}2") == :refused(:wrong_character)
+  expect entry.paste_text("1·2.3 4") == :done
+  expect entry.shown() == "12.34|"
+}
+
 test "the cursor stops at either end" {
   var entry = account()
   entry.type_all("DE893")

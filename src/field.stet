@@ -3,6 +3,7 @@ import ./characters { all_storable, bare, is_storable }
 import ./layout { Layout, lay_out }
 import ./mask { Mask }
 import ./matching { beginning_is_held, begins, fills }
+import ./notation { is_separator }
 
 // A mask has one of these for each of its prefixes. The default mask's prefix is empty.
 pub data Choice { prefix: List<Char>, mask_number: Int, mask: Mask }
@@ -106,8 +107,20 @@ pub fn Field.view(self, value: [Char]) -> View {
   }
 }
 
+// The character is whitespace, or is written as a separator in one of the field's masks.
+pub spec fn Field.is_filler(self, char: Char) -> Bool {
+  char.is_space()
+    or (is_separator(char) and any choice in @choices { choice.mask.source.char_list().has(char) })
+}
+
+// Returns the characters that a text stands for when it's typed or pasted.
+pub spec fn Field.entered(self, text: [Char]) -> [Char] {
+  text.filter(char => not @is_filler(char)).map(char => char.upper_ascii())
+}
+
 // Returns true for what the user may type or paste between characters, which is never stored.
 pub fn Field.skips(self, char: Char) -> Bool {
+  claim result == @is_filler(char)
   claim if char is 'A'..='Z' | 'a'..='z' | '0'..='9' { not result }
 
   char.is_space() or @choices.any(choice => choice.mask.has_separator(char))
