@@ -1,5 +1,7 @@
 // What the user has entered in a field, and the edits that change it. Edits work on the bare value,
 // and the display is worked out from it afresh, so a change of mask has nothing to convert.
+must only panic explicitly
+
 import ./characters { all_storable, bare, is_storable }
 import ./field { Field, Refusal, View }
 
@@ -20,6 +22,7 @@ pub type Outcome = done | skipped | refused(Refusal)
 // Returns the last position in the display that has `count` entered characters before it.
 fn position_after(display: [Char], count: Int) -> Int {
   claim 0 <= result <= display.size
+  claim result == display.size or is_storable(display[result])
   claim if 0 <= count <= bare(display).size { bare(display[..result]).size == count }
 
   var seen = 0
@@ -36,6 +39,8 @@ fn position_after(display: [Char], count: Int) -> Int {
 }
 
 pub fn Entry.new(take field: Field) -> Entry {
+  claim result.field == old field and result.value == [] and result.is_past_separators()
+
   view = field.view([])
   Entry { field, value: [], cursor: position_after(view.layout.display, 0), view }
 }
@@ -43,6 +48,11 @@ pub fn Entry.new(take field: Field) -> Entry {
 // The entered characters that the user sees on each side of the cursor.
 pub spec fn Entry.before_cursor(self) -> [Char] { bare(@view.layout.display[..@cursor]) }
 pub spec fn Entry.after_cursor(self) -> [Char] { bare(@view.layout.display[@cursor..]) }
+
+// No separator comes right after the cursor. With `before_cursor`, that says just where it is.
+pub spec fn Entry.is_past_separators(self) -> Bool {
+  @cursor == @view.layout.display.size or is_storable(@view.layout.display[@cursor])
+}
 
 // Returns where the cursor is in the value.
 fn Entry.caret(self) -> Int {
@@ -56,6 +66,7 @@ fn Entry.set(edit self, take value: List<Char>, caret: Int) {
   proved require all_storable(value), 0 <= caret <= value.size
   claim @value == old value and @field == old @field
   claim @before_cursor() == @value[..caret] and @after_cursor() == @value[caret..]
+  claim @is_past_separators()
 
   view = @field.view(value)
   self = Entry { ..self, value, cursor: position_after(view.layout.display, caret), view }
@@ -74,6 +85,8 @@ pub fn Entry.type_key(edit self, key: Char) -> Outcome {
   } else {
     self == old self
   }
+
+  claim if result == :done { @is_past_separators() }
 
   if @field.skips(key) { return :skipped }
   caret = @caret()
@@ -98,6 +111,7 @@ pub fn Entry.paste(edit self, text: [Char]) -> Outcome {
   }
 
   claim if result == :done { @field.can_hold(@value, @value.size) }
+  claim if result == :done { @is_past_separators() }
 
   // Whatever the field's separators are, no letter or digit of the text is left out.
   claim if result == :done {
@@ -114,12 +128,20 @@ pub fn Entry.paste(edit self, text: [Char]) -> Outcome {
 }
 
 // A deletion is never refused, even if it leaves a mismatch.
-fn Entry.remove(edit self, at: Int) { @set(@value[..at] + @value[at + 1..], at) }
+fn Entry.remove(edit self, at: Int) {
+  proved require 0 <= at < @value.size
+  claim @before_cursor() == (old @value)[..at] and @after_cursor() == (old @value)[at + 1..]
+  claim @is_past_separators()
+
+  @set(@value[..at] + @value[at + 1..], at)
+}
 
 pub fn Entry.backspace(edit self) -> Outcome {
   spec before = (old self).before_cursor()
   claim @before_cursor() == before[..max(before.size - 1, 0)]
   claim @after_cursor() == (old self).after_cursor()
+  claim result == if before.size > 0 { :done } else { :skipped }
+  claim if result == :done { @is_past_separators() } else { self == old self }
 
   caret = @caret()
   if caret == 0 { return :skipped }
@@ -131,6 +153,8 @@ pub fn Entry.delete(edit self) -> Outcome {
   spec after = (old self).after_cursor()
   claim @before_cursor() == (old self).before_cursor()
   claim @after_cursor() == after[min(after.size, 1)..]
+  claim result == if after.size > 0 { :done } else { :skipped }
+  claim if result == :done { @is_past_separators() } else { self == old self }
 
   caret = @caret()
   if caret == @value.size { return :skipped }
@@ -141,6 +165,7 @@ pub fn Entry.delete(edit self) -> Outcome {
 // Stops at either end of the display.
 pub fn Entry.move_to(edit self, position: Int) {
   claim @value == old @value and @view == old @view
+  claim @cursor == max(0, min(position, @view.layout.display.size))
 
   @cursor = position.clamp(0, @view.layout.display.size)
 }
