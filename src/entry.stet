@@ -15,6 +15,7 @@ pub type Entry {
   claim all_storable(@value) and bare(@view.layout.display) == @value
   claim (@view.layout.status == :complete) == @field.is_filled_by(@value)
   claim (@view.layout.status != :mismatch) == @field.fits(@value)
+  claim @field.is_shown_as(@value, @view)
   claim every method { @field == old @field }
 
 pub type Outcome = done | skipped | refused(Refusal)

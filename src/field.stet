@@ -1,6 +1,6 @@
 // A field's masks, and the choice among them by a value's first characters.
 import ./characters { all_storable, bare, is_storable }
-import ./layout { Layout, lay_out }
+import ./layout { Layout, displayed, lay_out }
 import ./mask { Mask }
 import ./matching { beginning_is_held, begins, fills }
 import ./notation { is_separator }
@@ -88,10 +88,28 @@ pub fn Field.choose(self, value: [Char]) -> Choice? {
 // How a field shows a value. While no mask is in use, the value is shown bare.
 pub data View { layout: Layout, mask_number: Int? }
 
+// The value chooses this mask, and either suits it or isn't partway through a longer prefix.
+spec fn Field.uses(self, choice: Choice, value: [Char]) -> Bool {
+  @chooses(choice, value) and (begins(choice.mask, value, 0, 0) or not @fits(value))
+}
+
+// The view has the separators and the number of the mask that's in use, if one is.
+pub spec fn Field.is_shown_as(self, value: [Char], view: View) -> Bool {
+  match view.mask_number {
+    some(number) => any choice in @choices {
+      @uses(choice, value)
+        and number == choice.mask_number
+        and view.layout.display == displayed(choice.mask, value, 0, 0)
+    }
+    none => view.layout.display == value and every choice in @choices { not @uses(choice, value) }
+  }
+}
+
 pub fn Field.view(self, value: [Char]) -> View {
   claim if all_storable(value) { bare(result.layout.display) == value }
   claim (result.layout.status == :complete) == @is_filled_by(value)
   claim (result.layout.status != :mismatch) == @fits(value)
+  claim @is_shown_as(value, result)
 
   is_undecided = @choices.any(choice => choice.is_ahead_of(value))
   if @choose(value) is some(choice) {

@@ -1,6 +1,8 @@
 // Lays a value out in a mask, which means deciding which optional parts it uses.
+must only panic explicitly
+
 import ./characters { all_storable, bare, is_storable }
-import ./matching { begins, fills }
+import ./matching { begins, fills, spells }
 import ./mask { Mask, Step }
 
 pub type Status =
@@ -64,13 +66,59 @@ fn best_scores(mask: Mask, value: [Char]) -> List<List<Int>> {
   scores
 }
 
+// What's displayed from step `at` on: the best reading, or of two as good, the one that uses the
+// earlier part.
+pub spec fn displayed(mask: Mask, value: [Char], at: Int, placed: Int) -> [Char] {
+  require 0 <= at, 0 <= placed <= value.size
+  decreases mask.steps.size - at
+
+  if at >= mask.steps.size { return value[placed..] }
+  match mask.steps[at] {
+    :place(kind) if placed < value.size and kind.accepts(value[placed]) =>
+      [value[placed]] + displayed(mask, value, at + 1, placed + 1)
+    :place(_) => value[placed..]
+    :separator(separator) => [separator] + displayed(mask, value, at + 1, placed)
+    :open(close_at) => {
+      if_used = best_score(mask, value, at + 1, placed)
+      if_left_out = best_score(mask, value, close_at + 1, placed)
+      next = if if_used >= if_left_out { at + 1 } else { close_at + 1 }
+      is_stuck = if_used == placed and if_left_out == placed
+      if is_stuck { value[placed..] } else { displayed(mask, value, next, placed) }
+    }
+    :close => displayed(mask, value, at + 1, placed)
+  }
+}
+
+proof fn display_spells_mask(mask: Mask, value: [Char], at: Int, placed: Int) {
+  require 0 <= at, 0 <= placed <= value.size, begins(mask, value, at, placed)
+  decreases mask.steps.size - at
+  claim spells(mask, displayed(mask, value, at, placed), at, fills(mask, value, at, placed))
+
+  if at >= mask.steps.size { return }
+  match mask.steps[at] {
+    :place(_) => if placed < value.size { display_spells_mask(mask, value, at + 1, placed + 1) }
+    :open(close_at) => {
+      if begins(mask, value, at + 1, placed) { display_spells_mask(mask, value, at + 1, placed) }
+      if begins(mask, value, close_at + 1, placed) {
+        display_spells_mask(mask, value, close_at + 1, placed)
+      }
+    }
+    :separator(_) | :close => display_spells_mask(mask, value, at + 1, placed)
+  }
+}
+
 // Follows the best reading. Characters that it can't place are shown after it, as they are.
 fn display_of(mask: Mask, value: [Char], scores: [List<Int>]) -> List<Char> {
+  proved require scores.size == mask.steps.size + 1
+  proved require every at, row in scores { is_row(row, mask, value, at) }
+  claim result == displayed(mask, value, 0, 0)
   claim if all_storable(value) { bare(result) == value }
 
   var display = List<Char>(), at = 0, placed = 0
   while at < mask.steps.size {
     invariant 0 <= placed <= value.size and bare(display) == value[..placed]
+    invariant 0 <= at
+      and display + displayed(mask, value, at, placed) == displayed(mask, value, 0, 0)
 
     match mask.steps[at] {
       :place(kind) => {
@@ -97,6 +145,14 @@ pub fn lay_out(mask: Mask, value: [Char]) -> Layout {
   claim if all_storable(value) { bare(result.display) == value }
   claim (result.status == :complete) == fills(mask, value, 0, 0)
   claim (result.status != :mismatch) == begins(mask, value, 0, 0)
+  claim result.display == displayed(mask, value, 0, 0)
+
+  // Whichever reading it takes, no separator is missing, out of place or made up.
+  claim if result.status != :mismatch {
+    spells(mask, result.display, 0, result.status == :complete)
+  } by {
+    display_spells_mask(mask, value, 0, 0)
+  }
 
   scores = best_scores(mask, value)
   score = scores[0][0]

@@ -33,6 +33,25 @@ pub spec fn begins(mask: Mask, value: [Char], at: Int, placed: Int) -> Bool {
   }
 }
 
+// The display follows the mask symbol for symbol, with each separator as it's written and a
+// suitable character in each place. Unless it has to be whole, it may stop at a place or a "[".
+pub spec fn spells(mask: Mask, display: [Char], at: Int, is_whole: Bool) -> Bool {
+  require 0 <= at
+  decreases mask.steps.size - at
+
+  if at >= mask.steps.size { return display.size == 0 }
+  if display.size == 0 and not is_whole and mask.steps[at] is :place(_) | :open(_) { return true }
+  match mask.steps[at] {
+    :place(kind) =>
+      display.size > 0 and kind.accepts(display[0]) and spells(mask, display[1..], at + 1, is_whole)
+    :separator(separator) =>
+      display.size > 0 and display[0] == separator and spells(mask, display[1..], at + 1, is_whole)
+    :open(close_at) =>
+      spells(mask, display, at + 1, is_whole) or spells(mask, display, close_at + 1, is_whole)
+    :close => spells(mask, display, at + 1, is_whole)
+  }
+}
+
 pub proof fn beginning_is_held(mask: Mask, value: [Char], at: Int, placed: Int) {
   require 0 <= at <= mask.steps.size, 0 <= placed <= value.size, begins(mask, value, at, placed)
   decreases mask.steps.size - at
