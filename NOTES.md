@@ -23,6 +23,9 @@
 ## Other rules
 - A key is accepted if the characters up to it suit a mask that they choose, or are on the way to
   choosing, and that mask has room for the whole value. Nothing is overwritten or pushed off the end.
+- A refusal says "no mask starts this way" if the characters choose no mask, "too long" if there are
+  more letters and digits than their mask has places, and otherwise "doesn't fit the mask". For a
+  key, that's about the characters up to it, and if those fit, the reason is "too long".
 - A value that doesn't fit the mask it chose never falls back on a mask with a shorter prefix.
 - Part of a prefix, such as the `D` of `DE`, is shown bare and is incomplete, unless it already fits
   another mask that it chooses. The replay's mask column has `-` while no mask is in use.

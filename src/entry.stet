@@ -88,6 +88,9 @@ pub fn Entry.type_key(edit self, key: Char) -> Outcome {
   }
 
   claim if result == :done { @is_past_separators() }
+  claim if result is :refused(reason) {
+    if @field.fits(wanted) { reason == :too_long } else { @field.is_reason(reason, wanted) }
+  }
 
   if @field.skips(key) { return :skipped }
   caret = @caret()
@@ -113,6 +116,7 @@ pub fn Entry.paste(edit self, text: [Char]) -> Outcome {
 
   claim if result == :done { @field.can_hold(@value, @value.size) }
   claim if result == :done { @is_past_separators() }
+  claim if result is :refused(reason) { @field.is_reason(reason, whole) }
 
   // Whatever the field's separators are, no letter or digit of the text is left out.
   claim if result == :done {

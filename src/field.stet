@@ -82,6 +82,8 @@ pub fn Field.choose(self, value: [Char]) -> Choice? {
     if @chooses(choice, value) { result == choice }
   }
 
+  claim (result is none) == every choice in @choices { not value.starts_with(choice.prefix) }
+
   @choices.filter(choice => value.starts_with(choice.prefix)).max_by(choice => choice.prefix.size)
 }
 
@@ -150,10 +152,24 @@ pub table Refusal | message: Str {
   no_mask         | "no mask starts this way"
 }
 
+// The reason is true of a value that doesn't fit. Only its letters and digits make it too long.
+pub spec fn Field.is_reason(self, reason: Refusal, value: [Char]) -> Bool {
+  match reason {
+    :no_mask => every choice in @choices { not value.starts_with(choice.prefix) }
+    :too_long => any choice in @choices {
+      @chooses(choice, value) and bare(value).size > choice.mask.capacity()
+    }
+    :wrong_character => any choice in @choices {
+      @chooses(choice, value) and bare(value).size <= choice.mask.capacity()
+    }
+  }
+}
+
 // Returns why the value doesn't fit the field, or none if it does.
 pub fn Field.refusal(self, value: [Char]) -> Refusal? {
   claim (result is none) == @fits(value)
   claim if result is none { all_storable(value) and @can_hold(value, value.size) }
+  claim if result is some(reason) { @is_reason(reason, value) }
 
   // This looks at sizes first, so a huge paste is refused without being laid out.
   proof fitting_value_is_held(self, value)
