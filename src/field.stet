@@ -53,14 +53,14 @@ fn Choice.is_ahead_of(self, value: [Char]) -> Bool {
 
 // The choice has the longest prefix that the value starts with.
 pub spec fn Field.chooses(self, choice: Choice, value: [Char]) -> Bool {
-  value.starts_with(choice.prefix) and every other in @choices {
-    if value.starts_with(other.prefix) { other.prefix.size <= choice.prefix.size }
+  choice.prefix.is_prefix_of(value) and every other in @choices {
+    if other.prefix.is_prefix_of(value) { other.prefix.size <= choice.prefix.size }
   }
 }
 
 // The value is partway through the choice's prefix, or chooses it and suits its mask so far.
 pub spec fn Field.leads_to(self, choice: Choice, value: [Char]) -> Bool {
-  is_partway = choice.prefix.starts_with(value) and value != choice.prefix
+  is_partway = value.is_prefix_of(choice.prefix) and value != choice.prefix
   is_partway or (@chooses(choice, value) and begins(choice.mask, value, 0, 0))
 }
 

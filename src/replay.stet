@@ -3,6 +3,7 @@ import unicode
 import ./entry { Entry, Outcome }
 import ./field { Field }
 import ./mask { cursor_mark }
+import ./meaning { has_sides, is_effect, typed }
 import ./script { Action }
 
 const headings: List<Text> = ["edit", "display", "cursor", "value", "mask", "status"]
@@ -54,8 +55,18 @@ fn key_name(key: Char) -> Text {
 }
 
 fn perform<E>(edit entry: Entry, action: Action, report: fn(List<Text>) fails E) {
+  claim if succeeds { is_effect(action, old entry, entry) }
+
+  spec before = entry.before_cursor()
+  spec after = entry.after_cursor()
+  spec var pressed: [Char] = []
   match action {
     :type_keys(keys) => for key in keys.chars {
+      invariant entry.field == old entry.field
+      invariant pressed + _rest.chars.remaining() == keys.char_list()
+      invariant has_sides(entry, typed(entry.field, before, after, pressed), after)
+
+      spec pressed += [key]
       outcome = entry.type_key(key)
       report(cells("type {key_name(key)}", outcome, entry))
     }
@@ -63,7 +74,14 @@ fn perform<E>(edit entry: Entry, action: Action, report: fn(List<Text>) fails E)
       outcome = entry.paste(text.char_list())
       report(cells("paste", outcome, entry))
     }
-    :backspace(presses) | :delete(presses) => for _ in 0..presses {
+    :backspace(presses) | :delete(presses) => for done in 0..presses {
+      invariant done <= if action is :delete(_) { after.size } else { before.size }
+      invariant if action is :delete(_) {
+        has_sides(entry, before, after[done..])
+      } else {
+        has_sides(entry, before[..before.size - done], after)
+      }
+
       (label, outcome) = if action is :delete(_) {
         ("delete", entry.delete())
       } else {
@@ -88,6 +106,10 @@ fn move(edit entry: Entry, label: Str, position: Int) -> List<Text> {
 }
 
 pub fn play<E>(field: Field, actions: [Action], print: fn(Str) fails E) {
+  // Each action is performed once, and in order.
+  claim before perform(_, action, _) { actions.get(perform.calls.size) == action }
+  claim if succeeds { perform.calls.size == actions.size }
+
   widths = column_widths(field)
   print(row(headings, widths))
   var entry = Entry(field)
