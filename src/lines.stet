@@ -12,6 +12,13 @@ pub fn Line.invalid(self, message: Str) -> InvalidLine { InvalidLine { number: @
 const blank = ascii_set(" \t")
 
 pub fn read(text: Str) -> List<Line> {
+  // Only whitespace is left out of a line, however long it is.
+  claim every line in result {
+    text.lines().get(line.number - 1) is some(written)
+      and written.trim().starts_with(line.keyword)
+      and written.trim().bytes[line.keyword.size..].trim() == line.rest
+  }
+
   var lines = List<Line>()
   for at, untrimmed in text.lines() {
     line = untrimmed.trim()

@@ -46,4 +46,20 @@ fn action_of(line: Line) -> Action {
   }
 }
 
-pub fn parse(text: Str) -> List<Action> { lines.read(text).map(action_of) }
+spec fn keeps_text(action: Action, line: Line) -> Bool {
+  match action {
+    :type_keys(keys) => line.keyword == "type" and keys == line.rest
+    :paste(text) => line.keyword == "paste" and text == line.rest
+    else => line.keyword != "type" and line.keyword != "paste"
+  }
+}
+
+pub fn parse(text: Str) -> List<Action> {
+  // Each line gives one action, and a text that's typed or pasted is passed on whole.
+  spec written = lines.read(text)
+  claim if succeeds {
+    result.size == written.size and every at, line in written { keeps_text(result[at], line) }
+  }
+
+  lines.read(text).map(action_of)
+}

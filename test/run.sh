@@ -20,6 +20,13 @@ grep -qF 'complete at  12 or 16 characters' out
 { printf 'type DE89\npaste '; repeat 1234567890 1000000; } |
   expect_last_row 'paste "DE89 |" 5 "DE89" 1 incomplete (refused: too long)'
 
+# The end of a paste counts, however far away it is.
+spread_paste() { printf 'paste DE89 3704'; repeat '          ' 1000000; echo "$1"; }
+spread_paste '0044 0532' |
+  expect_last_row 'paste "DE89 3704 0044 0532|" 19 "DE89370400440532" 1 complete'
+spread_paste '0044 0532 0' |
+  expect_last_row 'paste "|" 0 "" 1 incomplete (refused: too long)'
+
 # A long session has a row for every edit.
 yes "$(printf 'type DE89370400\nbackspace 10')" | head -n 10000 |
   expect_last_row 'backspace "|" 0 "" 1 incomplete'
