@@ -4,8 +4,13 @@
 // A "[" stays where each part began, whether it was kept or dropped.
 pub fn shapes(mask: Str) -> List<Text> {
   open = mask.find('[') else return [mask]
-  var end = open + 1
-  while mask[..end].count("[") > mask[..end].count("]") { end += 1 }
+  var end = open + 1, depth = 1
+  while depth > 0 {
+    if mask[end] == '[' { depth += 1 }
+    if mask[end] == ']' { depth -= 1 }
+    end += 1
+  }
+
   tails = shapes(mask[open + 1..end - 1] + mask[end..]) + shapes(mask[end..])
   tails.map(tail => mask[..open + 1] + tail)
 }
@@ -63,74 +68,109 @@ pub fn format(mask: Str, value: Str) -> (Text, Text) {
   (display + value[used..], status)
 }
 
-pub data Rule { prefix: Text, mask: Text }
+pub data Rule { prefix: Text, mask: Text, number: Int }
 pub data Model { rules: List<Rule>, value: Text = "", cursor: Int = 0 }
 
-fn Model.mask_for(self, value: Str) -> Text? {
-  for size in reverse 0..value.size + 1 {
-    if @rules.first_where(rule => rule.prefix == value[..size]) is some(rule) { return rule.mask }
-  }
-
-  none
+fn Model.rule_for(self, value: Str) -> Rule? {
+  @rules.filter(rule => value.starts_with(rule.prefix)).sorted_by(rule => rule.prefix.size).last()
 }
 
 fn Model.ahead(self, value: Str) -> List<Rule> {
   @rules.filter(rule => rule.prefix != value and rule.prefix.starts_with(value))
 }
 
-fn Model.show(self, value: Str) -> (Text, Text) {
-  shown: (Text, Text) = if @mask_for(value) is some(mask) {
-    format(mask, value)
-  } else {
-    (value, "mismatch")
+data Picture { display: Text, status: Text, mask: Text = "-" }
+
+fn Model.show(self, value: Str) -> Picture {
+  var picture = Picture { display: value, status: "mismatch" }
+  if @rule_for(value) is some(rule) {
+    (display, status) = format(rule.mask, value)
+    picture = Picture { display, status, mask: "{rule.number}" }
   }
 
-  if shown.1 == "mismatch" and @ahead(value).size > 0 { (value, "incomplete") } else { shown }
+  is_undecided = picture.status == "mismatch" and @ahead(value).size > 0
+  if is_undecided { Picture { display: value, status: "incomplete" } } else { picture }
 }
 
-fn bare(text: Str) -> Text { text.replace("-", "").upper_ascii() }
+fn bare(text: Str) -> Text {
+  Text.from_chars(text.chars.filter(char => char is 'A'..='Z' | '0'..='9'))
+}
+
+// Drops spaces, and what some mask has as a separator.
+fn Model.entered(self, text: Str) -> Text {
+  var kept = text.replace(" ", "")
+  for rule in @rules {
+    for symbol in rule.mask.chars {
+      if not "A9X[]".contains("{symbol}") { kept = kept.replace("{symbol}", "") }
+    }
+  }
+
+  kept.upper_ascii()
+}
+
+pub fn Model.end(self) -> Int { @show(@value).display.char_count() }
+
+// Returns what's displayed on each side of the cursor.
+fn Model.sides(self) -> (Text, Text) {
+  display = @show(@value).display.char_list()
+  (Text.from_chars(display[..@cursor]), Text.from_chars(display[@cursor..]))
+}
 
 // Returns what was entered on each side of the cursor.
 fn Model.halves(self) -> (Text, Text) {
-  (display, _) = @show(@value)
-  (bare(display[..@cursor]), bare(display[@cursor..]))
+  (left, right) = @sides()
+  (bare(left), bare(right))
 }
 
-pub fn Model.set(edit self, before: Str, after: Str) {
+// This and each edit return the note that follows the status in a row.
+pub fn Model.set(edit self, before: Str, after: Str) -> Text {
   @value = before + after
-  @cursor = @show(@value).0.size
+  @cursor = @end()
   while @halves().0 != before { @cursor -= 1 }
+  ""
 }
 
-pub fn Model.type_key(edit self, key: Str) {
+pub const no_change: Text = "(no change)"
+const too_long: Text = "(refused: too long)"
+
+fn Model.refusal(self, value: Str) -> Text {
+  rule = @rule_for(value) else return "(refused: no mask starts this way)"
+  if bare(value).size > places(rule.mask) { too_long } else { "(refused: doesn't fit the mask)" }
+}
+
+pub fn Model.type_key(edit self, key: Str) -> Text {
   (before, after) = @halves()
-  head = before + bare(key)
+  head = before + @entered(key)
+  if head == before { return no_change }
+  if @show(head).status == "mismatch" { return @refusal(head) }
   var masks = @ahead(head).map(rule => rule.mask)
-  if @mask_for(head) is some(mask) { masks.push(mask) }
+  if @rule_for(head) is some(rule) { masks.push(rule.mask) }
   has_place = masks.any(mask => format(mask, head).1 != "mismatch" and places(mask) > @value.size)
-  if head != before and has_place { @set(head, after) }
+  if has_place { @set(head, after) } else { too_long }
 }
 
-pub fn Model.paste(edit self, text: Str) {
+pub fn Model.paste(edit self, text: Str) -> Text {
   (before, after) = @halves()
-  head = before + bare(text)
-  if head != before and @show(head + after).1 != "mismatch" { @set(head, after) }
+  head = before + @entered(text)
+  if head == before { return no_change }
+  if @show(head + after).status == "mismatch" { @refusal(head + after) } else { @set(head, after) }
 }
 
-pub fn Model.backspace(edit self) {
+pub fn Model.backspace(edit self) -> Text {
   (before, after) = @halves()
-  if before != "" { @set(before[..before.size - 1], after) }
+  if before == "" { no_change } else { @set(before[..before.size - 1], after) }
 }
 
-pub fn Model.delete(edit self) {
+pub fn Model.delete(edit self) -> Text {
   (before, after) = @halves()
-  if after != "" { @set(before, after[1..]) }
+  if after == "" { no_change } else { @set(before, after[1..]) }
 }
 
-pub fn Model.move_to(edit self, position: Int) { @cursor = position.clamp(0, @show(@value).0.size) }
+pub fn Model.move_to(edit self, position: Int) { @cursor = position.clamp(0, @end()) }
 
-// Returns the display, cursor, value and status, as a replay prints them.
-pub fn Model.columns(self) -> List<Text> {
-  (display, status) = @show(@value)
-  ["\"{display[..@cursor]}|{display[@cursor..]}\"", "{@cursor}", "\"{@value}\"", status]
+// Returns a replay's row, without its padding.
+pub fn Model.row(self, label: Str, note: Str = "") -> Text {
+  (left, right) = @sides()
+  picture = @show(@value)
+  "{label} \"{left}|{right}\" {@cursor} \"{@value}\" {picture.mask} {picture.status} {note}".trim()
 }

@@ -2,7 +2,7 @@ import ./field_file
 import ./model { Model, Rule }
 import ./script
 
-// The masks are short and the keys are few, so that edits often fill a mask or switch to another.
+// Most masks are short and the keys are few, so that edits often fill a mask or switch to another.
 table Pattern | text: Str {
   short       | "X-X"
   long        | "XX-XX-XX"
@@ -10,81 +10,164 @@ table Pattern | text: Str {
   leading     | "[A-]99"
   middle      | "X[X]--9[9[A]]"
   enclosed    | "-X[9]-"
+  spaced      | "XX 99[/X]"
+  dotted      | "(X)·X[·XX]"
+  huge        | "XXXXXXXXXX XXXXXXXXXX XXXXXXXXXX[ XXXXXXXXXX]"
 }
 
-table Key | text: Str {
-  a       | "a"
-  b       | "B"
-  one     | "1"
-  two     | "2"
-  dash    | "-"
-  stray   | "?"
+table Character | text: Str {
+  a             | "a"
+  b             | "B"
+  one           | "1"
+  two           | "2"
 }
 
-type Position = Int where 0 <= it <= 9
-type Edit = key(Key) | paste(Key, [Key?; 3]) | backspace | delete | left | right | cursor(Position)
+// Some of these are separators in one field, and strays in another.
+table Symbol | text: Str {
+  dash       | "-"
+  slash      | "/"
+  dot        | "·"
+  space      | " "
+  bracket    | "["
+  stray      | "?"
+}
 
-// Makes the edit in the model, and returns it as a line of a script.
-fn apply(edit model: Model, change: Edit) -> Text {
+type Count = Int where 1 <= it <= 5
+type Length = Int where 1 <= it <= 45
+type Position = Int where 0 <= it <= 12
+
+type Input =
+  | character(Character)
+  | symbol(Symbol)
+  | word(Character, [Character?; 3])
+  | grouped(Character, Symbol, Character, Symbol?)
+  | run(Character, Length, Symbol?, Character)
+
+fn Input.text(self) -> Text {
+  match self {
+    :character(only) => only.text
+    :symbol(only) => only.text
+    :word(first, others) => first.text + others.filter_map(other => other?.text).join("")
+    :grouped(first, symbol, second, last) =>
+      first.text + symbol.text + second.text + (last?.text else "")
+    :run(repeated, length, symbol, last) =>
+      (repeated.text + (symbol?.text else "")).repeat(length) + last.text
+  }
+}
+
+type Press = backspace | delete | left | right
+type Move = home | end | cursor(Position)
+type Edit = keys(Input) | paste(Input) | press(Press, Count?) | move(Move)
+
+// A script, and the rows that the model expects of it.
+type Session { model: Model, lines: List<Text> = [], rows: List<Text> = [] }
+
+fn Session.report(edit self, label: Str, note: Str = "") { @rows.push(@model.row(label, note)) }
+
+fn Session.press(edit self, press: Press, count: Int) {
+  if press is :left | :right {
+    for _ in 0..count {
+      @model.move_to(@model.cursor + if press is :left { -1 } else { 1 })
+    }
+
+    @report("{press.name} {count}")
+    return
+  }
+
+  for _ in 0..count {
+    note = if press is :backspace { @model.backspace() } else { @model.delete() }
+    @report(press.name, note)
+    if note == model.no_change { break }
+  }
+}
+
+fn Session.apply(edit self, change: Edit) {
   match change {
-    :key(key) => {
-      model.type_key(key.text)
-      "type {key.text}"
+    // A script has no way to write a space at either end of a text.
+    :keys(input) | :paste(input) if input.text() == " " => {}
+    :keys(input) => {
+      @lines.push("type {input.text()}")
+      for key in input.text().trim().chars {
+        note = @model.type_key("{key}")
+        @report("type " + "{key}".replace(" ", "space").replace("·", "U+00B7"), note)
+      }
     }
-    :paste(first, others) => {
-      text = first.text + others.filter_map(key => key?.text).join("")
-      model.paste(text)
-      "paste {text}"
+    :paste(input) => {
+      @lines.push("paste {input.text()}")
+      note = @model.paste(input.text())
+      @report("paste", note)
     }
-    :backspace => {
-      model.backspace()
-      "backspace"
+    :press(press, count) => {
+      @lines.push(if count is some(times) { "{press.name} {times}" } else { press.name })
+      @press(press, count else 1)
     }
-    :delete => {
-      model.delete()
-      "delete"
-    }
-    :left => {
-      model.move_to(model.cursor - 1)
-      "left"
-    }
-    :right => {
-      model.move_to(model.cursor + 1)
-      "right"
-    }
-    :cursor(position) => {
-      model.move_to(position)
-      "cursor {position}"
+    :move(target) => {
+      (line, position): (Text, Int) = match target {
+        :home => ("home", 0)
+        :end => ("end", @model.end())
+        :cursor(at) => ("cursor {at}", at)
+      }
+
+      @lines.push(line)
+      @model.move_to(position)
+      @report(line)
     }
   }
 }
 
-// Leaves out the rules that a field file would be refused for.
-fn usable(masks: [(Str, Pattern?)]) -> List<Rule> {
-  rules = masks.filter_map(((prefix, pattern)) => Rule { prefix, mask: (try pattern).text })
-  rules.filter(rule => model.format(rule.mask, rule.prefix).1 != "mismatch")
+// Returns a field file and its rules, without the prefixes that it would be refused for.
+fn field_with(masks: [(Str, Pattern?)]) -> (Text, List<Rule>) {
+  var lines = List<Text>(), rules = List<Rule>()
+  for (words, pattern) in masks {
+    mask = pattern?.text else continue
+    prefixes = words.split(' ').filter(prefix => model.format(mask, prefix).1 != "mismatch")
+    if prefixes.is_empty() { continue }
+    lines.push(if words == "" { "mask {mask}" } else { "mask {mask} when {prefixes.join(" ")}" })
+    for prefix in prefixes { rules.push(Rule { prefix, mask, number: lines.size }) }
+  }
+
+  (lines.join("\n# A comment has no number.\n"), rules)
+}
+
+// Returns the rows under the headings, without their padding.
+fn replayed(field_text: Str, script_text: Str) -> List<Text> {
+  var rows = List<Text>()
+  play(field_file.parse(field_text), script.parse(script_text), line => {
+    rows.push(line.words().list().join(" "))
+  })
+
+  rows[1..]
 }
 
 test "a replay prints what the model does" (masks: [Pattern?; 4], edits: [Edit; 40]) {
-  rules =
-    usable([("", masks[0]), ("1", masks[1]), ("12", masks[2]), ("AB", masks[3]), ("B", :long)])
-  var plain = Model { rules }, text = "", expected = List<List<Text>>()
-  plain.set("", "")
-  for change in edits {
-    text.add(apply(edit plain, change) + "\n")
-    expected.push(plain.columns())
-  }
+  (field_text, rules) = field_with([
+    ("12 2A1", masks[2]),
+    ("", masks[0]),
+    ("1", masks[1]),
+    ("AB", masks[3]),
+    ("B", :long),
+  ])
+  var session = Session { model: Model { rules } }
+  _ = session.model.set("", "")
+  for change in edits { session.apply(change) }
+  expect replayed(field_text, session.lines.join("\n")) == session.rows
+}
 
-  lines = rules.map(
-    rule => "mask {rule.mask}" + if rule.prefix == "" { "" } else { " when {rule.prefix}" }
-  )
-  var printed = List<List<Text>>()
-  play(field_file.parse(lines.join("\n")), script.parse(text), line => {
-    if line.find('"') is some(start) {
-      words = line[start..].words().list()
-      printed.push([words[0], words[1], words[2], words[4]])
-    }
-  })
+test "a long paste goes in whole, or is refused whole" {
+  size = each(34, 35, 64, 255, 256, 257)
+  mask = "mask {"X".repeat(size)}"
+  text = "7".repeat(size - 1) + "Z"
+  expect replayed(mask, "paste {text}") == ["paste \"{text}|\" {size} \"{text}\" 1 complete"]
+  expect replayed(mask, "paste {text}7") == [`paste "|" 0 "" 1 incomplete (refused: too long)`]
+}
 
-  expect printed == expected
+test "columns line up when a separator is wide, or takes several bytes" {
+  var printed = ""
+  play(field_file.parse("mask €9－9－9"), script.parse("type 12"), line => printed.add(line))
+  expect printed == """
+    edit         display      cursor  value  mask  status
+    type 1       "€1－|"      3       "1"    1     incomplete
+    type 2       "€1－2－|"   5       "12"   1     incomplete
+
+    """
 }
