@@ -95,3 +95,66 @@ test "a script that can't be used replays nothing" with scenarios {
       == complaint(2, "only one file can be standard input")
   })
 }
+
+const readme: Str = embed "../README.md"
+const examples = embed "../examples/"
+
+fn with_examples(scene: fn()) {
+  scenarios.run(main, autostart: false, () => {
+    for (name, contents) in examples { write_file("examples/{name}", contents) }
+    scene()
+  })
+}
+
+// Returns the arguments of each command that README.md shows, and the output that's under it.
+fn readme_sessions() -> List<(Text, Text)> {
+  readme.split_text("\n    $ tmp/masks ").list()[1..].map(session => {
+    lines = session.lines()
+    end = lines[1..].find_where(line => line != "" and not line.starts_with("    "))
+    shown = lines[1..][..end else lines.size - 1].map(line => line.trim_prefix("    "))
+    (Text(lines[0]), shown.join("\n").trim_end() + "\n")
+  })
+}
+
+test "the commands in README.md print what it shows" with scenarios {
+  sessions = readme_sessions()
+  expect sessions.size == readme.count("$ ") and sessions.size >= 2
+  with_examples(
+    () => for (arguments, stdout) in sessions {
+      expect run_command(arguments) == CommandResult { stdout }
+    }
+  )
+}
+
+test "every example field can be explained, and every example script replayed" with scenarios {
+  with_examples(
+    () => for (name, _) in examples {
+      arguments = if name.strip_suffix(".script") is some(stem) {
+        "replay examples/{stem}.field examples/{name}"
+      } else {
+        "explain examples/{name}"
+      }
+
+      outcome = run_command(arguments)
+      expect (outcome.exit_code, outcome.stderr) == (0, "")
+    }
+  )
+}
+
+test "the example account field takes whole account numbers, and no more" with scenarios {
+  (account_number, mask_number) = each(
+    ("DE89 3704 0044 0532 0130 00", 1),
+    ("GB29 NWBK 6016 1331 9268 19", 2),
+    ("IE29 AIBK 9311 5212 3456 78", 2),
+    ("NO93 8601 1117 947", 3),
+    ("60-16-13 31926819", 4),
+  )
+  value = account_number.replace(" ", "").replace("-", "")
+  with_examples(() => {
+    input = "paste {value}0\npaste {value}"
+    rows = run_command("replay examples/account.field -", input: input).stdout.lines()
+    expect rows[1].ends_with("(refused: too long)")
+    expect rows[2].words().list().join(" ")
+      == "paste \"{account_number}|\" {account_number.size} \"{value}\" {mask_number} complete"
+  })
+}
