@@ -30,6 +30,11 @@ pub fn InvalidPrefix.message(self) -> Text {
 pub fn Field.new() -> Field { Field { choices: [] } }
 
 pub fn Field.add(edit self, take choice: Choice) {
+  claim succeeds
+    == (begins(choice.mask, choice.prefix, 0, 0)
+      and every other in old @choices { other.prefix != choice.prefix })
+  claim @choices == if succeeds { old @choices + [choice] } else { old @choices }
+
   prefix = Text.from_chars(choice.prefix)
   if @choices.any(other => other.prefix == choice.prefix) {
     fail InvalidPrefix.already_used(prefix)

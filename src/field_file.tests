@@ -7,6 +7,20 @@ test "each prefix becomes a choice" {
   ) == ["DE:1:AA99 99", "AT:1:AA99 99", ":2:#99-99"]
 }
 
+test "a large field keeps every mask and prefix, in order" {
+  var text = "", expected = List<(Text, Int, Text)>()
+  for number in 1..=100 {
+    source = "AA" + "9".repeat(number) + "[ 999]"
+    prefixes = List.filled_by(12, at => "D{Char(u8(65 + at))}{"0".repeat(number)}")
+    text.add("mask {source} when {prefixes.join(" ")}\n")
+    for prefix in prefixes { expected.push((prefix, number, source)) }
+  }
+
+  expect parse(text).choices
+      .map(choice => (Text.from_chars(choice.prefix), choice.mask_number, choice.mask.source))
+    == expected
+}
+
 test "a mistake is named with its line" {
   (line, message) = each(
     ("AA99", `expected a line that starts with "mask"`),
