@@ -38,6 +38,11 @@ full=$(repeat 7 140)
 echo "type ${full}7" |
   expect_last_row "type 7 \"$full|\" 140 \"$full\" 1 complete (refused: too long)"
 
+# A very long value is printed whole.
+echo "mask $(repeat X 2000)" > field
+full="$(repeat 7 1999)Z"
+echo "paste $full" | expect_last_row "paste \"$full|\" 2000 \"$full\" 1 complete"
+
 if [ -w /dev/full ]; then
   code=0
   "$PROGRAM" explain field > /dev/full 2> err || code=$?
