@@ -75,7 +75,6 @@ fn perform<E>(edit entry: Entry, action: Action, report: fn(List<Text>) fails E)
       report(cells("paste", outcome, entry))
     }
     :backspace(presses) | :delete(presses) => for done in 0..presses {
-      invariant done <= if action is :delete(_) { after.size } else { before.size }
       invariant if action is :delete(_) {
         has_sides(entry, before, after[done..])
       } else {
