@@ -63,18 +63,44 @@ and takes every other value.
 own separators are ignored when they're typed or pasted.
 
 ## What's proved
+For every mask that's accepted:
+- It's read as it's written. `A` takes A to Z, `9` takes 0 to 9 and `X` takes either, each `[` is
+  paired with its own `]`, and every other symbol is a separator.
+- The length that "too long" is judged by is its number of places. No longer value suits the mask,
+  and one of that length fills it.
+
 For every field and every sequence of edits:
 - The display without its separators is exactly the stored value.
+- The display and the mask number are those of the mask with the longest matching prefix. Unless the
+  entry is a mismatch, the display follows that mask symbol for symbol, with no separator missing or
+  added. The value is shown bare if it chooses no mask, or is partway through a prefix and doesn't
+  suit the mask that it chooses so far.
+- An entry is complete exactly when it fills that mask.
 - An accepted key adds just its character at the cursor, and a refused one changes nothing.
-  Backspace and delete remove just the nearest entered character on their side, if there is one.
-  Every other character keeps its order and its side of the cursor, even if the mask changes.
-- A paste goes in with all its letters and digits, or changes nothing. Unless it's only separators,
+  Backspace and delete remove just the nearest entered character on their side, and report no change
+  exactly when there is none. Every other character keeps its order and its side of the cursor, even
+  if the mask changes.
+- Only whitespace and the separators in the field's own masks are skipped in a key or a paste.
+- A paste goes in with all its letters and digits, or changes nothing. Unless all of it is skipped,
   it goes in exactly when the result fits, so never with more characters than the mask has places.
-- An entry is complete exactly when it fills the mask with the longest matching prefix.
+- A refusal has the reason that NOTES.md gives for it.
+- The cursor stays inside the display. A move lands where it was sent, or at the nearer end, and an
+  edit that changes the value leaves the cursor after any separators next to it.
 
-That the cursor and other indexes stay in range is checked at run time.
+For every script that's accepted:
+- The text on a `type` or `paste` line reaches the entry whole, apart from the whitespace around it.
+- Each action is performed once and in order, and does what the table above says for its whole text
+  or count.
 
-The rest is only tested: reading masks, fields and scripts, which characters `A`, `9` and `X` take,
-where separators go and where the cursor rests among them, cursor moves, the reason given for a
-refusal, and all that's printed. Layouts of all small masks, and generated replays, are compared with
-a separate, plain model.
+The proofs stop at the files on one side, and at the printed rows on the other. These are only tested:
+- Reading the files, and telling their lines from comments.
+- Which texts are refused as masks, and which masks, prefixes and numbers a field file gives.
+- A script's other keywords, and its counts and positions.
+- That a replay starts empty, and hands each action the entry that the last one left.
+- All that's printed: `explain`, the rows of a replay, the messages and the exit codes.
+
+The tests compare all small masks, their layouts and whole rows of generated replays with a separate,
+plain model. They also run the files in examples/, and the two commands at the top of this page.
+
+The indexes that edits and layouts use are proved to be in range. Other indexes and sums, such as
+those in `explain`, are checked at run time. Nothing is proved about time or memory.
