@@ -88,12 +88,13 @@ For every field and every sequence of edits:
   edit that changes the value leaves the cursor after any separators next to it.
 
 For every script that's accepted:
+- Each line that isn't blank or a comment gives one action.
 - The text on a `type` or `paste` line reaches the entry whole, apart from the whitespace around it.
 - Each action is performed once and in order, and does what the table above says for its whole text
   or count.
 
 The proofs stop at the files on one side, and at the printed rows on the other. These are only tested:
-- Reading the files, and telling their lines from comments.
+- Getting a file's text from the disk or from standard input.
 - Which texts are refused as masks, and which masks, prefixes and numbers a field file gives.
 - A script's other keywords, and its counts and positions.
 - That a replay starts empty, and hands each action the entry that the last one left.

@@ -11,7 +11,13 @@ pub fn Line.invalid(self, message: Str) -> InvalidLine { InvalidLine { number: @
 
 const blank = ascii_set(" \t")
 
+spec fn is_ignored(line: Str) -> Bool { line.trim().size == 0 or line.trim()[0] == '#' }
+
 pub fn read(text: Str) -> List<Line> {
+  // Each line is read once and in order, unless it's blank or a comment.
+  claim result.map(line => line.number - 1)
+    == range_list(0, text.lines().size).filter(at => not is_ignored(text.lines()[at]))
+
   // Only whitespace is left out of a line, however long it is.
   claim every line in result {
     text.lines().get(line.number - 1) is some(written)
