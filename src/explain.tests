@@ -1,3 +1,4 @@
+import ./field_file
 import ./helpers
 import ./model
 
@@ -19,4 +20,15 @@ test "every small mask's sizes agree with the model" {
     sizes = Set.of(model.shapes(mask.source).map(shape => model.places(shape)))
     expect complete_sizes(mask) == sizes.keys().sorted()
   }
+}
+
+// Returns what's said of each mask under this heading.
+fn explained(field: Field, heading: Str) -> List<Text> {
+  describe(field).lines().filter_map(line => Text((try line.strip_prefix("  {heading}")).trim()))
+}
+
+test "a mask isn't said to take the entries that a longer prefix gives to another" {
+  field = field_file.parse("mask 9999 when 3 4\nmask 99-9 when 34 37")
+  expect explained(field, "used for")
+    == ["entries that start with 3 (but not 34 or 37) or 4", "entries that start with 34 or 37"]
 }
