@@ -32,3 +32,71 @@ test "a mask isn't said to take the entries that a longer prefix gives to anothe
   expect explained(field, "used for")
     == ["entries that start with 3 (but not 34 or 37) or 4", "entries that start with 34 or 37"]
 }
+
+// No mask has more than four places, so every value can be tried.
+table Pattern | text: Str {
+  free        | "X[X[X]]"
+  optional    | "[XX]"
+  leading     | "[AA-]9[9]"
+  trailing    | "9[9][AA]"
+  either      | "[A][9][XX]"
+}
+
+table Condition | words: Str {
+  default       | ""
+  one           | "when 1"
+  letter        | "when B"
+  longer        | "when 12 B1"
+  longest       | "when 121 BB"
+  nested        | "when 1 121"
+  any_digit     | "when 0 1 2 3 4 5 6 7 8 9"
+  teens         | "when 10 11 12 13 14 15 16 17 18 19"
+  any_letter    | "when A B C D E F G H I J K L M N O P Q R S T U V W X Y Z"
+}
+
+// Makes a field of the lines that it accepts.
+fn field_with(lines: [(Pattern, Condition)]) -> Field {
+  var text = "", field = Field.new()
+  for (pattern, condition) in lines {
+    longer = text + "mask {pattern.text} {condition.words}\n"
+    field = field_file.parse(longer) catch _ { continue }
+    text = longer
+  }
+
+  field
+}
+
+// Reads a sentence such as "entries that start with 3 (but not 34 or 37) or 4" as a person would.
+fn names(sentence: Str, value: Str) -> Bool {
+  var matches = List<Bool>(), is_exception = false
+  for word in sentence.words() {
+    prefix = word.trim_suffix(",").trim_suffix(")")
+    if word == "(but" { is_exception = true }
+    if prefix == prefix.upper_ascii() {
+      if not is_exception {
+        matches.push(value.starts_with(prefix))
+      } else if value.starts_with(prefix) {
+        matches[matches.size - 1] = false
+      }
+    }
+
+    if word.has(')') { is_exception = false }
+  }
+
+  matches.has(true)
+}
+
+test "each mask is said to take just the entries that choose it" (
+  lines: [(Pattern, Condition); 4],
+) {
+  field = field_with(lines)
+  sentences = explained(field, "used for")
+  for value in helpers.all_texts("129BZ", 3) {
+    is_named = sentences.any(sentence => names(sentence, value))
+    for at, sentence in sentences {
+      is_said = if sentence.starts_with("every") { not is_named } else { names(sentence, value) }
+      is_chosen = field.choose(value.char_list())?.mask_number == at + 1
+      expect (sentence, value, is_said) == (sentence, value, is_chosen)
+    }
+  }
+}
