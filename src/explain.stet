@@ -1,5 +1,5 @@
 // Describes a field's masks in words.
-import ./field { Field }
+import ./field { Choice, Field }
 import ./mask { Mask, Step }
 
 // Joins items as in "a, b or c".
@@ -69,19 +69,37 @@ fn describe_steps(mask: Mask) -> Text {
   text
 }
 
-fn describe_use(prefixes: [Text], is_only_mask: Bool) -> Text {
-  if prefixes != [""] { return "entries that start with {either(prefixes)}" }
-  if is_only_mask { "every entry" } else { "every other entry" }
+// Returns the longer prefixes by which other masks take entries that start with this choice's.
+fn exceptions_to(choice: Choice, field: Field) -> List<List<Char>> {
+  field.choices
+    .filter(
+      other => other.mask_number != choice.mask_number and other.prefix.starts_with(choice.prefix)
+    )
+    .map(other => other.prefix)
+}
+
+fn describe_prefix(choice: Choice, field: Field) -> Text {
+  prefix = Text.from_chars(choice.prefix)
+  exceptions = exceptions_to(choice, field).map(exception => Text.from_chars(exception))
+  if exceptions.is_empty() { prefix } else { "{prefix} (but not {either(exceptions)})" }
+}
+
+// The choices are those of one mask.
+fn describe_use(choices: [Choice], field: Field) -> Text {
+  if choices[0].prefix.is_empty() {
+    return if field.choices.size == 1 { "every entry" } else { "every other entry" }
+  }
+
+  "entries that start with {either(choices.map(choice => describe_prefix(choice, field)))}"
 }
 
 pub fn describe(field: Field) -> Text {
   masks = field.choices.chunks_by(choice => choice.mask_number)
   sections = masks.map(choices => {
     mask = choices[0].mask
-    prefixes = choices.map(choice => Text.from_chars(choice.prefix))
     """
       Mask {choices[0].mask_number}: {mask.source}
-        used for     {describe_use(prefixes, masks.size == 1)}
+        used for     {describe_use(choices, field)}
         made of      {describe_steps(mask)}
         complete at  {describe_sizes(complete_sizes(mask))}
 

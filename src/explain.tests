@@ -12,8 +12,10 @@ expect sizes_of("[X]".repeat(140)) == "0 to 140 characters"
 expect describe_steps(Mask.parse("[A[XX]][9] - 99"))
   == `optionally (1 letter, optionally (2 letters or digits)), optionally (1 digit), " - ", 2 digits`
 
-expect describe_use([""], true) == "every entry"
-expect describe_use(["A", "B", "C"], true) == "entries that start with A, B or C"
+expect explained(field_file.parse("mask A"), "used for") == ["every entry"]
+
+expect explained(field_file.parse("mask A when A B C"), "used for")
+  == ["entries that start with A, B or C"]
 
 test "every small mask's sizes agree with the model" {
   for mask in helpers.small_masks() {
