@@ -102,3 +102,9 @@ test "each mask is said to take just the entries that choose it" (
     }
   }
 }
+
+test "a mask isn't said to be complete at a size that its entries can't have" {
+  expect explained(field_file.parse("mask [AA]99 when DE"), "complete at") == ["4 characters"]
+  field = field_file.parse("mask [AA]99\nmask 999 when 0 1 2 3 4 5 6 7 8 9")
+  expect explained(field, "complete at") == ["4 characters", "3 characters"]
+}
