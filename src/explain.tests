@@ -108,3 +108,29 @@ test "a mask isn't said to be complete at a size that its entries can't have" {
   field = field_file.parse("mask [AA]99\nmask 999 when 0 1 2 3 4 5 6 7 8 9")
   expect explained(field, "complete at") == ["4 characters", "3 characters"]
 }
+
+// Reads a sentence such as "2, 4 to 5 or 7 characters".
+fn sizes_in(sentence: Str) -> List<Int> {
+  var sizes = List<Int>()
+  for span in sentence.replace(" to ", "-").replace(",", "").words() {
+    (first, last) = span.cut('-')
+    low = first.to_int() else continue
+    for size in low..=(last?.to_int() else low) { sizes.push(size) }
+  }
+
+  sizes
+}
+
+test "each mask's sizes are those of its complete entries" (lines: [(Pattern, Condition); 4]) {
+  field = field_with(lines)
+  sentences = explained(field, "complete at")
+  var sizes = List.filled(sentences.size, Set<Int>())
+  for value in helpers.all_texts("129BZ", 4) {
+    view = field.view(value.char_list())
+    if view.layout.status == :complete and view.mask_number is some(number) {
+      sizes[number - 1].add(value.size)
+    }
+  }
+
+  expect sentences.map(sentence => sizes_in(sentence)) == sizes.map(set => set.keys().sorted())
+}
