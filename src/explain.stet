@@ -10,8 +10,8 @@ fn either(items: [Text]) -> Text {
   if last == 0 { items[0] } else { items[..last].join(", ") + " or " + items[last] }
 }
 
-// Returns the sizes of the values that complete the mask, smallest first.
-pub fn complete_sizes(mask: Mask) -> List<Int> {
+// Returns the sizes of the values that start with `head` and complete the mask, smallest first.
+fn complete_sizes(mask: Mask, head: [Char]) -> List<Int> {
   // Each step has the numbers of characters that can come before it.
   var sizes = List.filled(mask.steps.size + 1, List<Int>())
   sizes[0].push(0)
@@ -20,13 +20,48 @@ pub fn complete_sizes(mask: Mask) -> List<Int> {
     before.sort()
     before.dedup()
     if step is :open(close_at) { sizes[close_at].extend(before) }
-    sizes[at + 1].append(before.map(size => if step is :place(_) { size + 1 } else { size }))
+    if step is :place(kind) {
+      before.retain(size => size >= head.size or kind.accepts(head[size]))
+      for edit size in before { size += 1 }
+    }
+
+    sizes[at + 1].append(before)
   }
 
-  sizes[mask.steps.size]
+  sizes[mask.steps.size].filter(size => size >= head.size)
+}
+
+// A mask treats all the characters in one of these alike.
+const alphabets: List<Text> = ["ABCDEFGHIJKLMNOPQRSTUVWXYZ", "0123456789"]
+
+// Like `complete_sizes`, but leaves out the values that start with one of the exceptions.
+fn complete_sizes_except(mask: Mask, head: [Char], exceptions: [List<Char>]) -> List<Int> {
+  ahead = exceptions.filter(exception => exception.starts_with(head))
+  if ahead.any(exception => exception == head) { return [] }
+  var sizes = complete_sizes(mask, head)
+  if ahead.is_empty() or sizes.is_empty() { return sizes }
+
+  // Follow each exception, and one letter and one digit that lead away from them all.
+  var next = Set.of(ahead.map(exception => exception[head.size]))
+  for alphabet in alphabets {
+    if alphabet.chars.first_where(char => not next.has(char)) is some(char) { next.add(char) }
+  }
+
+  sizes.retain(size => size == head.size)
+  for char in next {
+    sizes.append(complete_sizes_except(mask, head + [char], ahead))
+  }
+
+  sizes.sort()
+  sizes.dedup()
+  sizes
 }
 
 fn describe_sizes(sizes: [Int]) -> Text {
+  if sizes.is_empty() {
+    return "no length, since other masks take every entry that would fill it"
+  }
+
   var spans = List<(Int, Int)>()
   for size in sizes {
     if edit spans.last() is some(span) and span.1 + 1 == size {
@@ -93,6 +128,14 @@ fn describe_use(choices: [Choice], field: Field) -> Text {
   "entries that start with {either(choices.map(choice => describe_prefix(choice, field)))}"
 }
 
+// The choices are those of one mask.
+fn describe_completion(choices: [Choice], field: Field) -> Text {
+  sizes = choices.flat_map(
+    choice => complete_sizes_except(choice.mask, choice.prefix, exceptions_to(choice, field))
+  )
+  describe_sizes(Set.of(sizes).keys().sorted())
+}
+
 pub fn describe(field: Field) -> Text {
   masks = field.choices.chunks_by(choice => choice.mask_number)
   sections = masks.map(choices => {
@@ -101,7 +144,7 @@ pub fn describe(field: Field) -> Text {
       Mask {choices[0].mask_number}: {mask.source}
         used for     {describe_use(choices, field)}
         made of      {describe_steps(mask)}
-        complete at  {describe_sizes(complete_sizes(mask))}
+        complete at  {describe_completion(choices, field)}
 
       """
   })

@@ -2,7 +2,7 @@ import ./field_file
 import ./helpers
 import ./model
 
-fn sizes_of(source: Str) -> Text { describe_sizes(complete_sizes(Mask.parse(source))) }
+fn sizes_of(source: Str) -> Text { describe_sizes(complete_sizes(Mask.parse(source), [])) }
 
 expect sizes_of("9") == "1 character"
 expect sizes_of("99[ 99][ 999]") == "2, 4 to 5 or 7 characters"
@@ -20,7 +20,7 @@ expect explained(field_file.parse("mask A when A B C"), "used for")
 test "every small mask's sizes agree with the model" {
   for mask in helpers.small_masks() {
     sizes = Set.of(model.shapes(mask.source).map(shape => model.places(shape)))
-    expect complete_sizes(mask) == sizes.keys().sorted()
+    expect complete_sizes(mask, []) == sizes.keys().sorted()
   }
 }
 
@@ -107,6 +107,12 @@ test "a mask isn't said to be complete at a size that its entries can't have" {
   expect explained(field_file.parse("mask [AA]99 when DE"), "complete at") == ["4 characters"]
   field = field_file.parse("mask [AA]99\nmask 999 when 0 1 2 3 4 5 6 7 8 9")
   expect explained(field, "complete at") == ["4 characters", "3 characters"]
+}
+
+test "a mask that no entry can complete is said to be so" {
+  field = field_file.parse("mask 99\nmask 999 when 0 1 2 3 4 5 6 7 8 9")
+  expect explained(field, "complete at")[0]
+    == "no length, since other masks take every entry that would fill it"
 }
 
 // Reads a sentence such as "2, 4 to 5 or 7 characters".
