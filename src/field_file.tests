@@ -27,6 +27,7 @@ test "a mistake is named with its line" {
     ("mask when 1", "a mask needs at least one A, 9 or X"),
     ("mask 9x when 1", `character 2 of the mask, "x", isn't A, 9, X, a bracket or a separator`),
     ("mask 99 when", `"when" needs at least one prefix`),
+    ("mask AA99 whenn DE", `character 6 of the mask, "w", isn't A, 9, X, a bracket or a separator`),
     ("mask 99", `only one mask may have no "when"`),
     ("mask AA when DE de", `the prefix "DE" is already used`),
     ("mask AA9 when DE, AT", `nothing that starts with "DE," fits this mask`),
