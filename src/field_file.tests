@@ -39,3 +39,38 @@ test "a mistake is named with its line" {
 }
 
 expect parse("# nothing yet\n") fails NoMasks {}
+
+table Word | text: Str {
+  places   | "XXXXXX"
+  dash     | "-"
+  keyword  | "when"
+  prefix   | "de"
+  digit    | "9"
+}
+
+table Gap | text: Str {
+  missing | ""
+  space   | " "
+  spaces  | "  "
+  tab     | "\t"
+}
+
+test "a line's mask and prefixes are the whole words on each side of its when" (
+  pieces: [(Gap, Word); 5],
+) {
+  var line = "mask XXXXXX"
+  for (gap, word) in pieces {
+    line.add(gap.text + word.text)
+    field = parse(line) catch _ { continue }
+    prefixes = field.choices.map(choice => Text.from_chars(choice.prefix))
+    condition: Text = if prefixes == [""] { "" } else { "when {prefixes.join(" ")}" }
+    rewritten = "mask {field.choices[0].mask.source} {condition}"
+    expect rewritten.upper_ascii().words().list() == line.upper_ascii().words().list()
+  }
+}
+
+test "any blanks may surround a when" {
+  field = parse("mask 9 9{each(" ", "\t", " \t ")}when{each(" ", "\t", " \t ")}1")
+  expect field.choices.map(choice => "{choice.mask.source}:{Text.from_chars(choice.prefix)}")
+    == ["9 9:1"]
+}
