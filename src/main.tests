@@ -158,3 +158,12 @@ test "the example account field takes whole account numbers, and no more" with s
       == "paste \"{account_number}|\" {account_number.size} \"{value}\" {mask_number} complete"
   })
 }
+
+test "lines that end with a lone carriage return aren't run together" with scenarios {
+  message = "standard input: line 1: lines must end with LF or CR LF, not U+000D"
+  with_tool(() => {
+    expect run_command("replay account -", input: "paste 12\rbackspace\r") == complaint(1, message)
+    expect run_command("explain -", input: "# Germany\rmask AA when DE\nmask 99")
+      == complaint(1, message)
+  })
+}
