@@ -13,7 +13,15 @@ const blank = ascii_set(" \t")
 
 spec fn is_ignored(line: Str) -> Bool { line.trim().size == 0 or line.trim()[0] == '#' }
 
+// These and LF are Unicode's line breaks, so an editor may start a new line at any of them.
+fn is_other_break(char: Char) -> Bool {
+  char is '\r' | '\u{b}' | '\u{c}' | '\u{85}' | '\u{2028}' | '\u{2029}'
+}
+
 pub fn read(text: Str) -> List<Line> {
+  // What looks like two lines is never taken for one, even in a comment. Nothing else is refused.
+  claim succeeds == every line in text.lines() { not line.trim().char_list().any(is_other_break) }
+
   // Each line is read once and in order, unless it's blank or a comment.
   claim result.map(line => line.number - 1)
     == range_list(0, text.lines().size).filter(at => not is_ignored(text.lines()[at]))
