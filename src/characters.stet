@@ -36,6 +36,9 @@ pub spec fn all_storable(value: [Char]) -> Bool {
   every char in value { is_storable(char) }
 }
 
+// Names a character as in "U+00A0".
+pub fn code_of(char: Char) -> Text { "U+{Int(char).hex(4).upper_ascii()}" }
+
 test "each kind takes exactly its own characters" {
   samples = "/09:@AZ[az -É٣".char_list()
   taken = Kind.all.map(kind => Text.from_chars(samples.filter(char => kind.accepts(char))))

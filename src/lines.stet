@@ -1,4 +1,5 @@
 // What field files and scripts have in common: a keyword on each line, blank lines and comments.
+import ./characters { code_of }
 
 // `rest` is all that follows the keyword, without the whitespace around it.
 pub data Line { number: Int, keyword: Str, rest: Str }
@@ -23,19 +24,28 @@ pub fn read(text: Str) -> List<Line> {
   claim succeeds == every line in text.lines() { not line.trim().char_list().any(is_other_break) }
 
   // Each line is read once and in order, unless it's blank or a comment.
-  claim result.map(line => line.number - 1)
-    == range_list(0, text.lines().size).filter(at => not is_ignored(text.lines()[at]))
+  claim if succeeds {
+    result.map(line => line.number - 1)
+      == range_list(0, text.lines().size).filter(at => not is_ignored(text.lines()[at]))
+  }
 
   // Only whitespace is left out of a line, however long it is.
-  claim every line in result {
-    text.lines().get(line.number - 1) is some(written)
-      and written.trim().starts_with(line.keyword)
-      and written.trim().bytes[line.keyword.size..].trim() == line.rest
+  claim if succeeds {
+    every line in result {
+      text.lines().get(line.number - 1) is some(written)
+        and written.trim().starts_with(line.keyword)
+        and written.trim().bytes[line.keyword.size..].trim() == line.rest
+    }
   }
 
   var lines = List<Line>()
   for at, untrimmed in text.lines() {
     line = untrimmed.trim()
+    if line.chars.first_where(is_other_break) is some(char) {
+      message = "lines must end with LF or CR LF, not {code_of(char)}"
+      fail InvalidLine { number: at + 1, message }
+    }
+
     if line.is_empty() or line.starts_with("#") { continue }
     end = line.find_in(blank) else line.size
     lines.push(Line { number: at + 1, keyword: line[..end], rest: line[end..].trim() })
@@ -49,4 +59,9 @@ test "comments and blank lines are left out, but counted" {
     Line { number: 3, keyword: "paste", rest: "1 # 2" },
     Line { number: 4, keyword: "end", rest: "" },
   ]
+}
+
+test "any other line break is refused" {
+  other = each("\r", "\u{b}", "\u{c}", "\u{85}", "\u{2028}", "\u{2029}")
+  expect read("home\n{each("paste 1", "# note")}{other}end") fails InvalidLine { number: 2, .. }
 }

@@ -1,5 +1,6 @@
 // Plays a script on an empty field, and reports the entry after each edit or move.
 import unicode
+import ./characters { code_of }
 import ./entry { Entry, Outcome }
 import ./field { Field }
 import ./mask { cursor_mark }
@@ -50,7 +51,7 @@ fn key_name(key: Char) -> Text {
   match key {
     ' ' => "space"
     '!'..='~' => "{key}"
-    else => "U+{Int(key).hex(4).upper_ascii()}"
+    else => code_of(key)
   }
 }
 

@@ -56,9 +56,10 @@ spec fn keeps_text(action: Action, line: Line) -> Bool {
 
 pub fn parse(text: Str) -> List<Action> {
   // Each line gives one action, and a text that's typed or pasted is passed on whole.
-  spec written = lines.read(text)
   claim if succeeds {
-    result.size == written.size and every at, line in written { keeps_text(result[at], line) }
+    lines.read(text) returns written
+      and result.size == written.size
+      and every at, line in written { keeps_text(result[at], line) }
   }
 
   lines.read(text).map(action_of)
