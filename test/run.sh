@@ -4,7 +4,7 @@ set -eu
 
 # Replays standard input in the field, and compares the last row, apart from its padding.
 expect_last_row() {
-  "$PROGRAM" replay field - > out
+  timeout 30 "$PROGRAM" replay field - > out || { echo "the replay failed or hung: $?"; exit 1; }
   row=$(tail -n 1 out | tr -s ' ')
   [ "$row" = "$1" ] || { echo "expected: $1"; echo "but got: $row"; exit 1; }
 }
@@ -31,6 +31,11 @@ spread_paste '0044 0532 0' |
 yes "$(printf 'type DE89370400\nbackspace 10')" | head -n 10000 |
   expect_last_row 'backspace "|" 0 "" 1 incomplete'
 [ "$(wc -l < out)" -eq 100001 ]
+
+# A whole document again, in a card field that lists its issuers.
+echo "mask 9999 9999 9999 9999 when $(seq -s ' ' 400000 409999)" > field
+{ printf 'paste '; repeat 4000001234 1000000; } |
+  expect_last_row 'paste "|" 0 "" - incomplete (refused: too long)'
 
 # A free-form reference, with 2^139 ways to use its optional parts.
 echo "mask X$(repeat '[X]' 139)" > field
