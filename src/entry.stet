@@ -16,7 +16,7 @@ pub type Entry {
   claim (@view.layout.status == :complete) == @field.is_filled_by(@value)
   claim (@view.layout.status != :mismatch) == @field.fits(@value)
   claim @field.is_shown_as(@value, @view)
-  claim every method { @field == old @field }
+  claim every method { identical(@field, old @field) }
 
 pub type Outcome = done | skipped | refused(Refusal)
 
@@ -65,7 +65,7 @@ fn Entry.caret(self) -> Int {
 
 fn Entry.set(edit self, take value: List<Char>, caret: Int) {
   proved require all_storable(value), 0 <= caret <= value.size
-  claim @value == old value and @field == old @field
+  claim @value == old value and identical(@field, old @field)
   claim @before_cursor() == @value[..caret] and @after_cursor() == @value[caret..]
   claim @is_past_separators()
 

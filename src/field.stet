@@ -4,18 +4,21 @@ import ./characters { all_storable, bare, is_storable }
 import ./layout { Layout, displayed, lay_out }
 import ./mask { Mask }
 import ./matching { beginning_is_held, begins, fills }
-import ./notation { is_separator }
 
 // A mask has one of these for each of its prefixes. The default mask's prefix is empty.
 pub data Choice { prefix: List<Char>, mask_number: Int, mask: Mask }
 
-pub type Field { pub readonly choices: List<Choice> }
+pub type Field { pub readonly choices: List<Choice>, separators: Set<Char> }
   // No two masks have the same prefix, so a value never has two to choose from.
   claim every later, choice in @choices {
     every earlier in 0..later { @choices[earlier].prefix != choice.prefix }
   }
   claim every choice in @choices {
     all_storable(choice.prefix) and choice.prefix.size <= choice.mask.capacity()
+  }
+  // The separators of all the masks are kept together, and no others.
+  claim every char: Char {
+    @separators.has(char) == any choice in @choices { choice.mask.has_separator(char) }
   }
 
 pub type InvalidPrefix = already_used(Text) | does_not_fit(Text)
@@ -28,7 +31,7 @@ pub fn InvalidPrefix.message(self) -> Text {
   }
 }
 
-pub fn Field.new() -> Field { Field { choices: [] } }
+pub fn Field.new() -> Field { Field { choices: [], separators: Set() } }
 
 pub fn Field.add(edit self, take choice: Choice) {
   claim succeeds
@@ -43,6 +46,7 @@ pub fn Field.add(edit self, take choice: Choice) {
 
   if not choice.suits(choice.prefix) { fail InvalidPrefix.does_not_fit(prefix) }
   proof beginning_is_held(choice.mask, choice.prefix, 0, 0)
+  @separators.extend(choice.mask.separators())
   @choices.push(choice)
 }
 
@@ -135,8 +139,7 @@ pub fn Field.view(self, value: [Char]) -> View {
 
 // The character is whitespace, or is written as a separator in one of the field's masks.
 pub spec fn Field.is_filler(self, char: Char) -> Bool {
-  char.is_space()
-    or (is_separator(char) and any choice in @choices { choice.mask.source.char_list().has(char) })
+  char.is_space() or any choice in @choices { choice.mask.has_separator(char) }
 }
 
 // Returns the characters that a text stands for when it's typed or pasted.
@@ -152,7 +155,7 @@ pub fn Field.skips(self, char: Char) -> Bool {
   // Each character of a paste is tested, so the work mustn't grow with the field.
   claim cost.steps() <= 1
 
-  char.is_space() or @choices.any(choice => choice.mask.has_separator(char))
+  char.is_space() or @separators.has(char)
 }
 
 pub table Refusal | message: Str {

@@ -96,8 +96,12 @@ pub fn Mask.capacity(self) -> Int {
   @steps.count(step => step is :place(_))
 }
 
-pub fn Mask.has_separator(self, char: Char) -> Bool {
-  claim result == (is_separator(char) and @source.char_list().has(char))
+pub spec fn Mask.has_separator(self, char: Char) -> Bool {
+  is_separator(char) and @source.char_list().has(char)
+}
 
-  @steps.any(step => step is :separator(separator) and separator == char)
+pub fn Mask.separators(self) -> List<Char> {
+  claim every char: Char { result.has(char) == @has_separator(char) }
+
+  @steps.filter_map(step => if step is :separator(separator) { Char(separator) } else { none })
 }

@@ -50,7 +50,7 @@ test "the ASCII separators are the space, and all punctuation but brackets and t
   for code in 0..128 {
     symbol = Char(u8(code))
     mask = Mask.parse("9{symbol}9") catch _ { continue }
-    if mask.has_separator(symbol) { separators.push_char(symbol) }
+    if mask.separators().has(symbol) { separators.push_char(symbol) }
   }
 
   expect separators == " !\"#$%&'()*+,-./:;<=>?@\\^_`\{}~"

@@ -63,7 +63,7 @@ fn perform<E>(edit entry: Entry, action: Action, report: fn(List<Text>) fails E)
   spec var pressed: [Char] = []
   match action {
     :type_keys(keys) => for key in keys.chars {
-      invariant entry.field == old entry.field
+      invariant identical(entry.field, old entry.field)
       invariant pressed + _rest.chars.remaining() == keys.char_list()
       invariant has_sides(entry, typed(entry.field, before, after, pressed), after)
 
