@@ -59,6 +59,11 @@ fn with_output(fill: fn(fn([u8]) fails io.Error) fails io.Error) {
 }
 
 fn run(command: Command) {
+  // What's replayed is just what the two files were read as.
+  claim before replay.play(played_in, played, _) {
+    field_file.parse returned played_in and script.parse returned played
+  }
+
   match command {
     :explain(field_name) => {
       field = read_field(field_name)

@@ -110,6 +110,15 @@ pub fn play<E>(field: Field, actions: [Action], print: fn(Str) fails E) {
   claim before perform(_, action, _) { actions.get(perform.calls.size) == action }
   claim if succeeds { perform.calls.size == actions.size }
 
+  // The first finds the field empty, and each of the others finds it as the last one left it.
+  claim before perform(given, _, _) {
+    if perform.calls.size == 0 {
+      given.field == field and given.value == [] and given.is_past_separators()
+    } else {
+      last perform(left, _, _) returned _ and left == given
+    }
+  }
+
   widths = column_widths(field)
   print(row(headings, widths))
   var entry = Entry(field)
