@@ -38,6 +38,14 @@ pub fn read(text: Str) -> List<Line> {
     }
   }
 
+  // The keyword is the whole of the first word.
+  claim if succeeds {
+    every line in result {
+      text.lines().get(line.number - 1) is some(written)
+        and line.keyword.size == (written.trim().find_in(blank) else written.trim().size)
+    }
+  }
+
   var lines = List<Line>()
   for at, untrimmed in text.lines() {
     line = untrimmed.trim()

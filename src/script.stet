@@ -28,6 +28,8 @@ fn presses_of(line: Line) -> Presses {
 }
 
 fn action_of(line: Line) -> Action {
+  claim if succeeds { is_written_as(result, line) }
+
   match line.keyword {
     "type" => :type_keys(text_of(line))
     "paste" => :paste(text_of(line))
@@ -46,20 +48,30 @@ fn action_of(line: Line) -> Action {
   }
 }
 
-spec fn keeps_text(action: Action, line: Line) -> Bool {
+spec fn has_count(line: Line, count: Int) -> Bool {
+  if line.rest == "" { count == 1 } else { line.rest.to_u64() is some(number) and number == count }
+}
+
+spec fn is_written_as(action: Action, line: Line) -> Bool {
   match action {
     :type_keys(keys) => line.keyword == "type" and keys == line.rest
     :paste(text) => line.keyword == "paste" and text == line.rest
-    else => line.keyword != "type" and line.keyword != "paste"
+    :backspace(presses) => line.keyword == "backspace" and has_count(line, presses)
+    :delete(presses) => line.keyword == "delete" and has_count(line, presses)
+    :left(presses) => line.keyword == "left" and has_count(line, presses)
+    :right(presses) => line.keyword == "right" and has_count(line, presses)
+    :home => line.keyword == "home" and line.rest == ""
+    :end => line.keyword == "end" and line.rest == ""
+    :cursor(position) => line.keyword == "cursor" and line.rest != "" and has_count(line, position)
   }
 }
 
 pub fn parse(text: Str) -> List<Action> {
-  // Each line gives one action, and a text that's typed or pasted is passed on whole.
+  // Each line gives the action that it names, with its whole text, count or position.
   claim if succeeds {
     lines.read(text) returns written
       and result.size == written.size
-      and every at, line in written { keeps_text(result[at], line) }
+      and every at, line in written { is_written_as(result[at], line) }
   }
 
   lines.read(text).map(action_of)

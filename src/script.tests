@@ -22,6 +22,7 @@ test "every action can be written" {
 
 test "a mistake is named with its line" {
   expect complaint("home\njump").starts_with("2: expected type, paste,")
+  expect complaint(each("pasted 12", "type12", "left2")).starts_with("1: expected type, paste,")
   expect complaint("paste  ") == "1: paste needs some text"
   expect complaint("end 2") == "1: nothing may follow end"
   expect complaint(each("cursor", "cursor -1"))
