@@ -3,7 +3,7 @@
 must only panic explicitly
 
 import ./characters { all_storable, bare, is_storable }
-import ./field { Field, Refusal, View }
+import ./field { Field, Refusal, View, beginning_has_room }
 
 pub type Entry {
   pub readonly field: Field,
@@ -91,6 +91,13 @@ pub fn Entry.type_key(edit self, key: Char) -> Outcome {
   claim if result is :refused(reason) {
     if @field.fits(wanted) { reason == :too_long } else { @field.is_reason(reason, wanted) }
   }
+
+  // A key that would leave a good entry is never refused, and one at the end never spoils it.
+  claim if @field.fits(wanted + (old self).after_cursor()) { result is not :refused(_) } by {
+    beginning_has_room(@field, wanted, (old self).after_cursor())
+  }
+
+  claim if result == :done and @after_cursor() == [] { @field.fits(@value) }
 
   if @field.skips(key) { return :skipped }
   caret = @caret()

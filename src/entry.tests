@@ -146,3 +146,14 @@ test "room only counts in a mask that the key suits" {
   entry.move_to(0)
   expect entry.type_key('1') == :refused(:too_long)
 }
+
+test "a key may pass through a mask that's too short, on the way to one that isn't" {
+  var entry = Entry(field_of([("", "99999"), ("37", "9-99")]))
+  entry.type_all("712")
+  entry.move_to(0)
+  expect entry.paste_text("3") == :refused(:too_long)
+  entry.type_all("3")
+  expect (entry.shown(), entry.view.layout.status) == ("3-|712", :mismatch)
+  entry.type_all("4")
+  expect (entry.shown(), entry.view.layout.status) == ("34|712", :complete)
+}

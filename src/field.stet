@@ -3,7 +3,7 @@ import cost
 import ./characters { all_storable, bare, is_storable }
 import ./layout { Layout, displayed, lay_out }
 import ./mask { Mask }
-import ./matching { beginning_is_held, begins, fills }
+import ./matching { beginning_is_held, begins, fills, head_begins }
 
 // A mask has one of these for each of its prefixes. The default mask's prefix is empty.
 pub data Choice { prefix: List<Char>, mask_number: Int, mask: Mask }
@@ -211,5 +211,17 @@ proof fn fitting_value_is_held(field: Field, value: [Char]) {
     }
   } by {
     if begins(choice.mask, value, 0, 0) { beginning_is_held(choice.mask, value, 0, 0) }
+  }
+}
+
+pub proof fn beginning_has_room(field: Field, head: [Char], tail: [Char]) {
+  require field.fits(head + tail)
+  claim field.can_hold(head, head.size + tail.size)
+
+  fitting_value_is_held(field, head + tail)
+  prove every choice in field.choices {
+    if field.leads_to(choice, head + tail) { field.leads_to(choice, head) }
+  } by {
+    if begins(choice.mask, head + tail, 0, 0) { head_begins(choice.mask, head, tail, 0, 0) }
   }
 }

@@ -67,6 +67,22 @@ pub proof fn beginning_is_held(mask: Mask, value: [Char], at: Int, placed: Int) 
   }
 }
 
+pub proof fn head_begins(mask: Mask, head: [Char], tail: [Char], at: Int, placed: Int) {
+  require 0 <= at <= mask.steps.size,
+    0 <= placed <= head.size,
+    begins(mask, head + tail, at, placed)
+  decreases mask.steps.size - at
+  claim begins(mask, head, at, placed)
+
+  if placed == head.size { return }
+  match mask.steps[at] {
+    :place(_) => head_begins(mask, head, tail, at + 1, placed + 1)
+    :open(close_at) if not begins(mask, head + tail, at + 1, placed) =>
+      head_begins(mask, head, tail, close_at + 1, placed)
+    else => head_begins(mask, head, tail, at + 1, placed)
+  }
+}
+
 // Returns a character for each place from step `at` on, including the optional ones.
 spec fn longest_value(mask: Mask, at: Int) -> [Char] {
   require 0 <= at <= mask.steps.size
