@@ -115,6 +115,14 @@ test "a mask that no entry can complete is said to be so" {
     == "no length, since other masks take every entry that would fill it"
 }
 
+test "one first character that no other mask takes is enough to complete the default" {
+  characters = "ABCDEFGHIJKLMNOPQRSTUVWXYZ0123456789".char_list()
+  free = each(characters)
+  taken = characters.filter(char => char != free).map(char => "{char}").join(" ")
+  field = field_file.parse("mask X\nmask XX when {taken}")
+  expect explained(field, "complete at") == ["1 character", "2 characters"]
+}
+
 // Reads a sentence such as "2, 4 to 5 or 7 characters".
 fn sizes_in(sentence: Str) -> List<Int> {
   var sizes = List<Int>()

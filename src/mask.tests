@@ -1,3 +1,4 @@
+import unicode
 import ./helpers
 import ./model
 
@@ -54,4 +55,13 @@ test "the ASCII separators are the space, and all punctuation but brackets and t
   }
 
   expect separators == " !\"#$%&'()*+,-./:;<=>?@\\^_`\{}~"
+}
+
+test "no letter or digit of another alphabet is a separator" {
+  for code in 128..0x20000 {
+    symbol = Char.of(u32(code)) else continue
+    if unicode.is_letter(symbol) or unicode.is_digit(symbol) {
+      expect Mask.parse("9{symbol}9") fails InvalidMask.bad_symbol(1, _, :unknown_symbol)
+    }
+  }
 }

@@ -48,6 +48,11 @@ echo "mask $(repeat X 2000)" > field
 full="$(repeat 7 1999)Z"
 echo "paste $full" | expect_last_row "paste \"$full|\" 2000 \"$full\" 1 complete"
 
+# A reader that stops early gets the usual code for a closed pipe.
+yes left | head -n 10000 > script
+{ code=0; "$PROGRAM" replay field script 2> err || code=$?; echo "$code" > code; } | head -n 1 > out
+[ "$(cat code)" -eq 141 ]
+
 if [ -w /dev/full ]; then
   code=0
   "$PROGRAM" explain field > /dev/full 2> err || code=$?
