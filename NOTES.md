@@ -7,9 +7,15 @@
   mismatch until the user mends it. A key typed in the middle can do the same to what follows it.
 - **Should a separator that the user enters decide between two readings?** Under `9[9]-9[9]`, both
   `1-23` and `12-3` have the value `123`. Today the display depends on the value alone, so both are
-  shown as `12-3`.
+  shown as `12-3`. That would be costly in an amount: under `9[9][9].99`, a pasted `12.5` is shown as
+  `1.25`, and is complete. The alternative is to refuse a paste whose separators would move.
+- **Should a key be refused if it switches to a mask that's too short?** With `99999`, and `9-99` for
+  `37`, typing 3 in front of `712` is accepted as a mismatch, though pasting it is refused as too long.
+  That lets the user go on to `34712`, which refusing the key would not.
 - **Does any field need small letters, or letters outside A to Z?** Today a small letter is stored as
   its capital, and other alphabets are refused.
+- **Should a field's size be limited?** Today it isn't, which matters only if field files come from
+  strangers. Filling a mask of 16,000 places takes 2 GB, and explaining 80,000 prefixes takes 16 s.
 
 ## Rules that must always hold
 1. Nothing that I entered is lost or reordered, even when the field switches masks.
@@ -40,5 +46,7 @@
   stops after the first press that removes nothing.
 - A mask needs a place, and so does each optional part, outside the parts nested in it. A mask can't
   begin or end with a space. A prefix is written without separators, in either case, has to fit its
-  mask, and may be used once.
+  mask, and may be used once. `when` is a word of its own, and every word after it is a prefix, even
+  `or`.
+- A cell that's wider than its column pushes the rest of its row along, and is never cut.
 - A script with a mistake in it is not replayed at all.

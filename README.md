@@ -33,10 +33,12 @@ The `|` marks the cursor, whose position is the number of displayed characters b
 *mismatch* means that an edit left characters that don't suit the mask. They are all kept and shown.
 
 Either file may be `-`, for standard input. The exit code is 0 even if edits were refused, 1 for a
-mistake in a file, 2 for a wrong command line or an unreadable file, and 3 if output was lost.
+mistake in a file, 2 for a wrong command line or an unreadable file, and 3 if the explanation or the
+replay couldn't be written. If a pipe's reader stops early, as `head` does, it's 141.
 
 ## Fields
 A field file has a line for each mask. Here and in scripts, a line that starts with `#` is a comment.
+Lines end with LF or CR LF, and any other line break inside one is a mistake.
 
     mask AA99 9999 9999[ 9999]
     mask AA-999999[/XX]  when RF QR
@@ -48,7 +50,8 @@ A field file has a line for each mask. Here and in scripts, a line that starts w
 | a space, or any other punctuation or symbol but `\|` | a separator, which is shown but not stored |
 
 The longest `when` prefix that the value starts with chooses the mask. One mask may have no `when`,
-and takes every other value.
+and takes every other value. `explain` allows for that, as in "3 (but not 34 or 37)", and lists only
+the lengths at which an entry that chooses the mask can be complete.
 
 ## Scripts
 | Line | What it does |
@@ -80,6 +83,8 @@ For every field and every sequence of edits:
   Backspace and delete remove just the nearest entered character on their side, and report no change
   exactly when there is none. Every other character keeps its order and its side of the cursor, even
   if the mask changes.
+- A key is never refused if the value would fit the field with it, and one that's accepted at the end
+  of the value never leaves a mismatch. One in the middle may.
 - Only whitespace and the separators in the field's own masks are skipped in a key or a paste.
 - A paste goes in with all its letters and digits, or changes nothing. Unless all of it is skipped,
   it goes in exactly when the result fits, so never with more characters than the mask has places.
@@ -88,20 +93,26 @@ For every field and every sequence of edits:
   edit that changes the value leaves the cursor after any separators next to it.
 
 For every script that's accepted:
-- Each line that isn't blank or a comment gives one action.
+- No line has a line break inside it. Each that isn't blank or a comment gives the one action that
+  its first word names, with its count or position.
 - The text on a `type` or `paste` line reaches the entry whole, apart from the whitespace around it.
 - Each action is performed once and in order, and does what the table above says for its whole text
-  or count.
+  or count. The first finds the field empty, and each of the others finds it as the last one left it.
 
 The proofs stop at the files on one side, and at the printed rows on the other. These are only tested:
 - Getting a file's text from the disk or from standard input.
 - Which texts are refused as masks, and which masks, prefixes and numbers a field file gives.
-- A script's other keywords, and its counts and positions.
-- That a replay starts empty, and hands each action the entry that the last one left.
+- That every well-formed script is accepted.
 - All that's printed: `explain`, the rows of a replay, the messages and the exit codes.
 
 The tests compare all small masks, their layouts and whole rows of generated replays with a separate,
-plain model. They also run the files in examples/, and the two commands at the top of this page.
+plain model, and what `explain` says of generated fields with how they treat short values. They also
+run the files in examples/, and the two commands at the top of this page.
 
 The indexes that edits and layouts use are proved to be in range. Other indexes and sums, such as
-those in `explain`, are checked at run time. Nothing is proved about time or memory.
+those in `explain`, are checked at run time.
+
+Of time and memory, it's only proved that deciding whether to skip a character costs the same in any
+field. An edit takes time and memory in proportion to the mask's length times the value's. Reading or
+explaining a field takes time in proportion to the square of its number of prefixes, and explaining a
+mask, to the square of its number of optional parts.
