@@ -112,7 +112,6 @@ run the files in examples/, and the two commands at the top of this page.
 The indexes that edits and layouts use are proved to be in range. Other indexes and sums, such as
 those in `explain`, are checked at run time.
 
-Of time and memory, it's only proved that deciding whether to skip a character costs the same in any
-field. An edit takes time and memory in proportion to the mask's length times the value's. Reading or
-explaining a field takes time in proportion to the square of its number of prefixes, and explaining a
-mask, to the square of its number of optional parts.
+Nothing is proved about time or memory. An edit takes both in proportion to the mask's length times
+the value's. Reading or explaining a field takes time in proportion to the square of its number of
+prefixes, and explaining a mask, to the square of its number of optional parts.

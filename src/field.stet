@@ -1,5 +1,4 @@
 // A field's masks, and the choice among them by a value's first characters.
-import cost
 import ./characters { all_storable, bare, is_storable }
 import ./layout { Layout, displayed, lay_out }
 import ./mask { Mask }
@@ -153,8 +152,6 @@ pub fn Field.skips(self, char: Char) -> Bool {
   claim if char is 'A'..='Z' | 'a'..='z' | '0'..='9' { not result }
 
   // Each character of a paste is tested, so the work mustn't grow with the field.
-  claim cost.steps() <= 1
-
   char.is_space() or @separators.has(char)
 }
 

@@ -32,10 +32,19 @@ yes "$(printf 'type DE89370400\nbackspace 10')" | head -n 10000 |
   expect_last_row 'backspace "|" 0 "" 1 incomplete'
 [ "$(wc -l < out)" -eq 100001 ]
 
-# A whole document again, in a card field that lists its issuers.
-echo "mask 9999 9999 9999 9999 when $(seq -s ' ' 400000 409999)" > field
+# A paste's time doesn't grow with a field's prefixes or masks, whatever kind of character it has.
+expect_quick_pastes() {
+  for text in 4 b '?' '-'; do
+    { printf 'paste '; repeat "$text" 10000000; echo 1; } |
+      expect_last_row 'paste "|" 0 "" - incomplete (refused: no mask starts this way)'
+  done
+}
+{ echo "mask 9999 9999 9999 9999 when $(seq -s ' ' 400000 409999)"; echo 'mask 9-9 when 5'; } > field
+expect_quick_pastes
 { printf 'paste '; repeat 4000001234 1000000; } |
   expect_last_row 'paste "|" 0 "" - incomplete (refused: too long)'
+{ seq -f 'mask 9999 9999 9999 9999 when %.0f' 400000 409999; echo 'mask 9-9 when 5'; } > field
+expect_quick_pastes
 
 # A free-form reference, with 2^139 ways to use its optional parts.
 echo "mask X$(repeat '[X]' 139)" > field
