@@ -161,6 +161,16 @@ test "a long paste goes in whole, or is refused whole" {
   expect replayed(mask, "paste {text}7") == [`paste "|" 0 "" 1 incomplete (refused: too long)`]
 }
 
+test "a paste never becomes a different number" {
+  (mask, text) = each(
+    ("[99[9[9[9[9]]]]-]999999[9[9[9[9]]]]/9999", "19-2000145399/0800"),
+    ("99-9999-9999999-99[9]", "01-0902-068389-000"),
+    ("9[9][9].99", "12.5"),
+  )
+  expect replayed("mask {mask}", "paste {text}")
+    == [`paste "|" 0 "" 1 incomplete (refused: separator out of place)`]
+}
+
 test "columns line up when a separator is wide, or takes several bytes" {
   var printed = ""
   play(field_file.parse("mask €9－9－9"), script.parse("type 12"), line => printed.add(line))
