@@ -4,6 +4,7 @@ must only panic explicitly
 
 import ./characters { all_storable, bare, is_storable }
 import ./field { Field, Refusal, View, beginning_has_room }
+import ./grouping { shows_separators }
 
 pub type Entry {
   pub readonly field: Field,
@@ -128,6 +129,11 @@ pub fn Entry.paste(edit self, text: [Char]) -> Outcome {
   // Whatever the field's separators are, no letter or digit of the text is left out.
   claim if result == :done {
     @value.size == (old @value).size + text.count(char => is_storable(char.upper_ascii()))
+  }
+
+  // What went in reads as it was written: no separator has moved, or vanished.
+  claim if result == :done {
+    shows_separators(@view.layout.display, text, (old self).before_cursor().size)
   }
 
   pasted = text.filter(char => not @field.skips(char)).map(char => char.upper_ascii())
