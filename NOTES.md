@@ -5,10 +5,6 @@
   over the dash of `AB-12` under `AA-99` has to remove the B, which puts a digit in a letter's place.
   Today the deletion goes through, every other character is kept, and the entry is marked as a
   mismatch until the user mends it. A key typed in the middle can do the same to what follows it.
-- **Should a separator that the user enters decide between two readings?** Under `9[9]-9[9]`, both
-  `1-23` and `12-3` have the value `123`. Today the display depends on the value alone, so both are
-  shown as `12-3`. That would be costly in an amount: under `9[9][9].99`, a pasted `12.5` is shown as
-  `1.25`, and is complete. The alternative is to refuse a paste whose separators would move.
 - **Should a key be refused if it switches to a mask that's too short?** With `99999`, and `9-99` for
   `37`, typing 3 in front of `712` is accepted as a mismatch, though pasting it is refused as too long.
   That lets the user go on to `34712`, which refusing the key would not.
@@ -25,6 +21,10 @@
 4. A paste goes in whole or not at all, and one that's too long is refused.
 5. An entry is called complete only when it fills the mask that its first characters choose.
 6. The cursor stays inside the text, and after an edit it's still where I was working.
+7. If my paste goes in, the display has a separator at every point where I pasted one, whitespace
+   aside. If it doesn't go in, nothing changes.
+8. If I copy the display of an entry that isn't a mismatch, and paste it into the empty field, it's
+   never refused, and I get the same display.
 
 ## Other rules
 - A key is accepted if the characters up to it suit a mask that they choose, or are on the way to
@@ -32,6 +32,8 @@
 - A refusal says "no mask starts this way" if the characters choose no mask, "too long" if there are
   more letters and digits than their mask has places, and otherwise "doesn't fit the mask". For a
   key, that's about the characters up to it, and if those fit, the reason is "too long".
+- A paste is refused as "separator out of place" only if its value fits, so the other reasons come
+  first. One that has only separators and whitespace is "no change", wherever the cursor is.
 - A value that doesn't fit the mask it chose never falls back on a mask with a shorter prefix.
 - Part of a prefix, such as the `D` of `DE`, is shown bare and is incomplete, unless it already fits
   another mask that it chooses. The replay's mask column has `-` while no mask is in use.

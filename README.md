@@ -57,13 +57,24 @@ the lengths at which an entry that chooses the mask can be complete.
 | Line | What it does |
 |-|-|
 | `type TEXT` | presses each key in turn |
-| `paste TEXT` | inserts the text if the whole result fits the field, and otherwise nothing |
+| `paste TEXT` | inserts the text if the whole result fits the field and its separators stay in place, and otherwise nothing |
 | `backspace`, `delete` | removes the entered character before or after the cursor, across separators |
 | `left`, `right` | moves over one displayed character |
 | `home`, `end`, `cursor N` | moves to the start, the end or position N |
 
 `backspace`, `delete`, `left` and `right` may have a count, as in `left 3`. Whitespace and the field's
-own separators are ignored when they're typed or pasted.
+own separators are never stored, and the display depends on the value alone.
+
+A paste is refused, with "separator out of place", if it has a separator at a point where the new
+display would have none. So under `9[9][9].99`, `12.50` goes in and `12.5` doesn't. Any displayed
+separator will do, even a space, and their counts needn't agree. A paste may leave separators out.
+
+That check has limits:
+- **Typed separators and pasted whitespace decide nothing.** Under `9[9][9].99`, typing `12.5` still
+  shows `1.25`.
+- **Where a separator's place can vary, the stored value doesn't record it,** and some numbers can't
+  be entered as written. Under `[99[9[9[9[9]]]]-]999999[9[9[9[9]]]]/9999`, pasting
+  `19-2000145399/0800` is refused, and typing it shows `192000-145399/0800`, a different account.
 
 ## What's proved
 For every mask that's accepted:
@@ -87,7 +98,8 @@ For every field and every sequence of edits:
   of the value never leaves a mismatch. One in the middle may.
 - Only whitespace and the separators in the field's own masks are skipped in a key or a paste.
 - A paste goes in with all its letters and digits, or changes nothing. Unless all of it is skipped,
-  it goes in exactly when the result fits, so never with more characters than the mask has places.
+  it goes in exactly when the result fits and is displayed with a separator at every point where one
+  was pasted, whitespace aside. So it never leaves more characters than the mask has places.
 - A refusal has the reason that NOTES.md gives for it.
 - The cursor stays inside the display. A move lands where it was sent, or at the nearer end, and an
   edit that changes the value leaves the cursor after any separators next to it.

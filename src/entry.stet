@@ -4,7 +4,7 @@ must only panic explicitly
 
 import ./characters { all_storable, bare, is_storable }
 import ./field { Field, Refusal, View, beginning_has_room }
-import ./grouping { shows_separators }
+import ./grouping { moves_separator, shows_separators }
 
 pub type Entry {
   pub readonly field: Field,
@@ -64,13 +64,13 @@ fn Entry.caret(self) -> Int {
   @view.layout.display[..@cursor].count(is_storable)
 }
 
-fn Entry.set(edit self, take value: List<Char>, caret: Int) {
+fn Entry.set(edit self, take value: List<Char>, take view: View, caret: Int) {
   proved require all_storable(value), 0 <= caret <= value.size
-  claim @value == old value and identical(@field, old @field)
+  proved require @field.view(value) returns _ and view == @field.view(value)
+  claim @value == old value and @view == old view and identical(@field, old @field)
   claim @before_cursor() == @value[..caret] and @after_cursor() == @value[caret..]
   claim @is_past_separators()
 
-  view = @field.view(value)
   self = Entry { ..self, value, cursor: position_after(view.layout.display, caret), view }
 }
 
@@ -105,14 +105,17 @@ pub fn Entry.type_key(edit self, key: Char) -> Outcome {
   head = @value[..caret] + [key.upper_ascii()]
   if @field.refusal(head) is some(refusal) { return :refused(refusal) }
   if not @field.has_room(head, @value.size + 1) { return :refused(:too_long) }
-  @set(head + @value[caret..], caret + 1)
+  value = head + @value[caret..]
+  @set(value, @field.view(value), caret + 1)
   :done
 }
 
 pub fn Entry.paste(edit self, text: [Char]) -> Outcome {
   spec entered = (old @field).entered(text)
-  spec whole = (old self).before_cursor() + entered + (old self).after_cursor()
-  claim (result == :done) == (entered.size > 0 and @field.fits(whole))
+  spec before = (old self).before_cursor()
+  spec whole = before + entered + (old self).after_cursor()
+  spec is_in_place = shows_separators((old @field).display_of(whole), text, before.size)
+  claim (result == :done) == (entered.size > 0 and @field.fits(whole) and is_in_place)
   claim (result == :skipped) == (entered.size == 0)
 
   // It goes in whole or not at all, and never leaves more than the mask has places for.
@@ -124,7 +127,13 @@ pub fn Entry.paste(edit self, text: [Char]) -> Outcome {
 
   claim if result == :done { @field.can_hold(@value, @value.size) }
   claim if result == :done { @is_past_separators() }
-  claim if result is :refused(reason) { @field.is_reason(reason, whole) }
+  claim if result is :refused(reason) {
+    if @field.fits(whole) {
+      reason == :misplaced_separator
+    } else {
+      @field.is_reason(reason, whole)
+    }
+  }
 
   // Whatever the field's separators are, no letter or digit of the text is left out.
   claim if result == :done {
@@ -132,16 +141,18 @@ pub fn Entry.paste(edit self, text: [Char]) -> Outcome {
   }
 
   // What went in reads as it was written: no separator has moved, or vanished.
-  claim if result == :done {
-    shows_separators(@view.layout.display, text, (old self).before_cursor().size)
-  }
+  claim if result == :done { shows_separators(@view.layout.display, text, before.size) }
 
   pasted = text.filter(char => not @field.skips(char)).map(char => char.upper_ascii())
   if pasted.is_empty() { return :skipped }
   caret = @caret()
   value = @value[..caret] + pasted + @value[caret..]
+  prove pasted == entered
+  prove value == whole and caret == before.size
   if @field.refusal(value) is some(refusal) { return :refused(refusal) }
-  @set(value, caret + pasted.size)
+  view = @field.view(value)
+  if moves_separator(view.layout.display, text, caret) { return :refused(:misplaced_separator) }
+  @set(value, view, caret + pasted.size)
   :done
 }
 
@@ -151,7 +162,8 @@ fn Entry.remove(edit self, at: Int) {
   claim @before_cursor() == (old @value)[..at] and @after_cursor() == (old @value)[at + 1..]
   claim @is_past_separators()
 
-  @set(@value[..at] + @value[at + 1..], at)
+  value = @value[..at] + @value[at + 1..]
+  @set(value, @field.view(value), at)
 }
 
 pub fn Entry.backspace(edit self) -> Outcome {

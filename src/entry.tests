@@ -50,9 +50,10 @@ test "a key that leads to no mask is refused" {
   expect entry.type_key('K') == :refused(:no_mask)
 }
 
-test "a paste may be grouped in any way" {
+test "a paste may be grouped by whitespace in any way, but not by separators" {
   var entry = card()
-  expect entry.paste_text(" 41-11\u{a0}11111111\t1111 ") == :done
+  expect entry.paste_text(" 41-11\u{a0}11111111\t1111 ") == :refused(:misplaced_separator)
+  expect entry.paste_text(" 41 11-1\u{a0}111111\t11111 ") == :done
   expect entry.shown() == "4111 1111 1111 1111|"
   expect entry.paste_text(" - ") == :skipped
 }
@@ -87,7 +88,8 @@ test "only the field's own separators are skipped" {
   stray = each('/', '-', ',', '[', ']', '|')
   expect entry.type_key(stray) == :refused(:wrong_character)
   expect entry.paste_text("1{stray}2") == :refused(:wrong_character)
-  expect entry.paste_text("1·2.3 4") == :done
+  expect entry.paste_text("1·2.3 4") == :refused(:misplaced_separator)
+  expect entry.paste_text("12·.3 4") == :done
   expect entry.shown() == "12.34|"
 }
 

@@ -116,11 +116,18 @@ pub spec fn Field.is_shown_as(self, value: [Char], view: View) -> Bool {
   }
 }
 
+// Returns the display that the value would get.
+pub spec fn Field.display_of(self, value: [Char]) -> [Char] {
+  choice = @choices.first_where(choice => @uses(choice, value)) else return value
+  displayed(choice.mask, value, 0, 0)
+}
+
 pub fn Field.view(self, value: [Char]) -> View {
   claim if all_storable(value) { bare(result.layout.display) == value }
   claim (result.layout.status == :complete) == @is_filled_by(value)
   claim (result.layout.status != :mismatch) == @fits(value)
   claim @is_shown_as(value, result)
+  claim result.layout.display == @display_of(value)
 
   is_undecided = @choices.any(choice => choice.is_ahead_of(value))
   if @choose(value) is some(choice) {
@@ -155,10 +162,11 @@ pub fn Field.skips(self, char: Char) -> Bool {
   char.is_space() or @separators.has(char)
 }
 
-pub table Refusal | message: Str {
-  too_long        | "too long"
-  wrong_character | "doesn't fit the mask"
-  no_mask         | "no mask starts this way"
+pub table Refusal     | message: Str {
+  too_long            | "too long"
+  wrong_character     | "doesn't fit the mask"
+  no_mask             | "no mask starts this way"
+  misplaced_separator | "separator out of place"
 }
 
 // The reason is true of a value that doesn't fit. Only its letters and digits make it too long.
@@ -171,6 +179,7 @@ pub spec fn Field.is_reason(self, reason: Refusal, value: [Char]) -> Bool {
     :wrong_character => any choice in @choices {
       @chooses(choice, value) and bare(value).size <= choice.mask.capacity()
     }
+    :misplaced_separator => false  // That's about how a paste was written, and not its value.
   }
 }
 

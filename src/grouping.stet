@@ -1,5 +1,7 @@
 // Where separators stand among letters and digits. A point is named by how many of those come
 // before it, so it's the same in a value, in its display and in any other way of writing it.
+must only panic explicitly
+
 import ./characters { bare, is_storable }
 
 spec fn has_separator_at(display: [Char], point: Int) -> Bool {
@@ -14,4 +16,37 @@ pub spec fn shows_separators(display: [Char], text: [Char], start: Int) -> Bool 
       has_separator_at(display, start + text[..at].count(other => is_storable(other.upper_ascii())))
     }
   }
+}
+
+fn separator_points(display: [Char]) -> Set<Int> {
+  claim every point: Int { result.has(point) == has_separator_at(display, point) }
+
+  var points = Set<Int>(), seen = 0
+  for at, char in display {
+    invariant seen == bare(display[..at]).size
+    invariant every point: Int { points.has(point) == has_separator_at(display[..at], point) }
+
+    if is_storable(char) { seen += 1 } else { points.add(seen) }
+  }
+
+  points
+}
+
+pub fn moves_separator(display: [Char], text: [Char], start: Size) -> Bool {
+  claim result == not shows_separators(display, text, start)
+
+  shown = separator_points(display)
+  var point: Int = start
+  for at, char in text {
+    invariant point == start + text[..at].count(other => is_storable(other.upper_ascii()))
+    invariant shows_separators(display, text[..at], start)
+
+    if is_storable(char.upper_ascii()) {
+      point += 1
+    } else if not char.is_space() and not shown.has(point) {
+      return true
+    }
+  }
+
+  false
 }

@@ -1,6 +1,7 @@
 // What each action of a script does to an entry. These definitions are only used in claims.
 import ./entry { Entry }
 import ./field { Field }
+import ./grouping { shows_separators }
 import ./script { Action }
 
 // Returns what's before the cursor once each key has been pressed in turn.
@@ -29,7 +30,10 @@ pub spec fn is_effect(action: Action, start: Entry, end: Entry) -> Bool {
     :type_keys(keys) => has_sides(end, typed(start.field, before, after, keys.char_list()), after)
     :paste(text) => {
       entered = start.field.entered(text.char_list())
-      goes_in = entered.size > 0 and start.field.fits(before + entered + after)
+      whole = before + entered + after
+      goes_in = entered.size > 0
+        and start.field.fits(whole)
+        and shows_separators(start.field.display_of(whole), text.char_list(), before.size)
       if goes_in { has_sides(end, before + entered, after) } else { end == start }
     }
     :backspace(presses) => has_sides(end, before[..max(before.size - presses, 0)], after)

@@ -132,6 +132,7 @@ pub fn Model.set(edit self, before: Str, after: Str) -> Text {
 
 pub const no_change: Text = "(no change)"
 const too_long: Text = "(refused: too long)"
+const out_of_place: Text = "(refused: separator out of place)"
 
 fn Model.refusal(self, value: Str) -> Text {
   rule = @rule_for(value) else return "(refused: no mask starts this way)"
@@ -149,11 +150,25 @@ pub fn Model.type_key(edit self, key: Str) -> Text {
   if has_place { @set(head, after) } else { too_long }
 }
 
+// Returns the letters and digits that come before each separator.
+fn before_separators(text: Str) -> List<Text> {
+  var points = List<Text>(), so_far = ""
+  for char in text.chars {
+    if bare("{char}") == "" { points.push(so_far) } else { so_far.push_char(char) }
+  }
+
+  points
+}
+
 pub fn Model.paste(edit self, text: Str) -> Text {
   (before, after) = @halves()
   head = before + @entered(text)
   if head == before { return no_change }
-  if @show(head + after).status == "mismatch" { @refusal(head + after) } else { @set(head, after) }
+  picture = @show(head + after)
+  if picture.status == "mismatch" { return @refusal(head + after) }
+  shown = before_separators(picture.display)
+  pasted = before_separators(before + text.replace(" ", "").upper_ascii())
+  if pasted.all(point => shown.has(point)) { @set(head, after) } else { out_of_place }
 }
 
 pub fn Model.backspace(edit self) -> Text {
