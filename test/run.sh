@@ -32,6 +32,13 @@ yes "$(printf 'type DE89370400\nbackspace 10')" | head -n 10000 |
   expect_last_row 'backspace "|" 0 "" 1 incomplete'
 [ "$(wc -l < out)" -eq 100001 ]
 
+# A paste's last separator is checked, however many come before it.
+echo 'mask 99-99' > field
+dashed_paste() { printf 'paste 12'; repeat '-' 10000000; echo "$1"; }
+dashed_paste '34' | expect_last_row 'paste "12-34|" 5 "1234" 1 complete'
+dashed_paste '3-4' |
+  expect_last_row 'paste "|" 0 "" 1 incomplete (refused: separator out of place)'
+
 # A paste's time doesn't grow with a field's prefixes or masks, whatever kind of character it has.
 expect_quick_pastes() {
   for text in 4 b '?' '-'; do
