@@ -100,6 +100,8 @@ For every field and every sequence of edits:
 - A paste goes in with all its letters and digits, or changes nothing. Unless all of it is skipped,
   it goes in exactly when the result fits and is displayed with a separator at every point where one
   was pasted, whitespace aside. So it never leaves more characters than the mask has places.
+- If the display of an entry that isn't a mismatch is pasted into the empty field, it's never
+  refused, and gives the same display.
 - A refusal has the reason that NOTES.md gives for it.
 - The cursor stays inside the display. A move lands where it was sent, or at the nearer end, and an
   edit that changes the value leaves the cursor after any separators next to it.

@@ -171,6 +171,16 @@ test "a paste never becomes a different number" {
     == [`paste "|" 0 "" 1 incomplete (refused: separator out of place)`]
 }
 
+test "a printed display can be pasted back" (masks: [Pattern; 2], keys: [Character; 12]) {
+  (field_text, _) = field_with([("", masks[0]), ("1 AB", masks[1])])
+  for typed_row in replayed(field_text, "type {keys.map(key => key.text).join("")}") {
+    display = typed_row.split('"').list()[1]
+    if display == "|" { continue }  // A script has no way to paste nothing.
+    [pasted_row] = replayed(field_text, "paste {display.replace("|", "")}") else panic("one row")
+    expect pasted_row.split('"').list()[1] == display and not pasted_row.contains("refused")
+  }
+}
+
 test "columns line up when a separator is wide, or takes several bytes" {
   var printed = ""
   play(field_file.parse("mask €9－9－9"), script.parse("type 12"), line => printed.add(line))
