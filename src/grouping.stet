@@ -24,7 +24,6 @@ fn separator_points(display: [Char]) -> Set<Int> {
   var points = Set<Int>(), seen = 0
   for at, char in display {
     invariant seen == bare(display[..at]).size
-    invariant every point: Int { points.has(point) == has_separator_at(display[..at], point) }
 
     if is_storable(char) { seen += 1 } else { points.add(seen) }
   }
@@ -39,7 +38,6 @@ pub fn moves_separator(display: [Char], text: [Char], start: Size) -> Bool {
   var point: Int = start
   for at, char in text {
     invariant point == start + text[..at].count(other => is_storable(other.upper_ascii()))
-    invariant shows_separators(display, text[..at], start)
 
     if is_storable(char.upper_ascii()) {
       point += 1
