@@ -1,17 +1,9 @@
 # Notes
 
 ## Open questions
-- **What should happen when a deletion leaves characters that no longer suit the mask?** Backspacing
-  over the dash of `AB-12` under `AA-99` has to remove the B, which puts a digit in a letter's place.
-  Today the deletion goes through, every other character is kept, and the entry is marked as a
-  mismatch until the user mends it. A key typed in the middle can do the same to what follows it.
-- **Should a key be refused if it switches to a mask that's too short?** With `99999`, and `9-99` for
-  `37`, typing 3 in front of `712` is accepted as a mismatch, though pasting it is refused as too long.
-  That lets the user go on to `34712`, which refusing the key would not.
-- **Does any field need small letters, or letters outside A to Z?** Today a small letter is stored as
-  its capital, and other alphabets are refused.
-- **Should a field's size be limited?** Today it isn't, which matters only if field files come from
-  strangers. Filling a mask of 16,000 places takes 2 GB, and explaining 80,000 prefixes takes 16 s.
+- **Should a pasted `.` be allowed to stand for a displayed `,`?** Today any displayed separator will
+  do, as the owner asked. That's costly only in a mask that can have either at one point: under
+  `9[,999][.99]`, a pasted `1.234` is shown as `1,234`, and is complete.
 
 ## Rules that must always hold
 1. Nothing that I entered is lost or reordered, even when the field switches masks.
@@ -29,6 +21,11 @@
 ## Other rules
 - A key is accepted if the characters up to it suit a mask that they choose, or are on the way to
   choosing, and that mask has room for the whole value. Nothing is overwritten or pushed off the end.
+- A key in the middle may leave a mismatch, even by switching to a mask that's too short, since the
+  user may be partway through a correction. With `99999`, and `9-99` for `37`, typing 3 in front of
+  `712` is accepted on the way to `34712`, though pasting it is refused as too long.
+- A deletion that leaves a mismatch goes through, and keeps every other character.
+- Small letters are stored as capitals, and other alphabets are refused.
 - A refusal says "no mask starts this way" if the characters choose no mask, "too long" if there are
   more letters and digits than their mask has places, and otherwise "doesn't fit the mask". For a
   key, that's about the characters up to it, and if those fit, the reason is "too long".
@@ -50,5 +47,6 @@
   begin or end with a space. A prefix is written without separators, in either case, has to fit its
   mask, and may be used once. `when` is a word of its own, and every word after it is a prefix, even
   `or`.
+- A field's size isn't limited, since teams write their own field files.
 - A cell that's wider than its column pushes the rest of its row along, and is never cut.
 - A script with a mistake in it is not replayed at all.

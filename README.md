@@ -75,6 +75,9 @@ That check has limits:
 - **Where a separator's place can vary, the stored value doesn't record it,** and some numbers can't
   be entered as written. Under `[99[9[9[9[9]]]]-]999999[9[9[9[9]]]]/9999`, pasting
   `19-2000145399/0800` is refused, and typing it shows `192000-145399/0800`, a different account.
+- **One separator stands for any other.** Under `9[,999][.99]`, a pasted `1.234` shows as `1,234`.
+- **Only the pasted separators are checked.** Those already shown may still move, so under
+  `9[9][9].99`, pasting `0` after `1.25` shows `12.50`.
 
 ## What's proved
 For every mask that's accepted:
