@@ -67,7 +67,8 @@ own separators are never stored, and the display depends on the value alone.
 
 A paste is refused, with "separator out of place", if it has a separator at a point where the new
 display would have none. So under `9[9][9].99`, `12.50` goes in and `12.5` doesn't. Any displayed
-separator will do, even a space, and their counts needn't agree. A paste may leave separators out.
+separator will do, even a space, and their counts needn't agree. A paste may leave separators out,
+and its whitespace is ignored wherever it stands, since banks group one IBAN in different ways.
 
 That check has limits:
 - **Typed separators and pasted whitespace decide nothing.** Under `9[9][9].99`, typing `12.5` still
