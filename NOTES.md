@@ -1,9 +1,7 @@
 # Notes
 
 ## Open questions
-- **Should a pasted `.` be allowed to stand for a displayed `,`?** Today any displayed separator will
-  do, as the owner asked. That's costly only in a mask that can have either at one point: under
-  `9[,999][.99]`, a pasted `1.234` is shown as `1,234`, and is complete.
+None.
 
 ## Rules that must always hold
 1. Nothing that I entered is lost or reordered, even when the field switches masks.
@@ -11,12 +9,17 @@
 3. Backspace removes the character that I entered before the cursor, even across separators, and
    nothing else.
 4. A paste goes in whole or not at all, and one that's too long is refused.
-5. An entry is called complete only when it fills the mask that its first characters choose.
+5. My entry is called complete exactly when it fills the mask that its first characters choose and
+   passes all that mask's checks, however I entered it.
 6. The cursor stays inside the text, and after an edit it's still where I was working.
 7. If my paste goes in, the display has a separator at every point where I pasted one, whitespace
    aside. If it doesn't go in, nothing changes.
 8. If I copy the display of an entry that isn't a mismatch, and paste it into the empty field, it's
    never refused, and I get the same display.
+9. Adding checks to a field changes nothing in a replay, except that `complete` may become a failed
+   check.
+10. If a number passes `iban` or `luhn`, changing any one covered digit to another digit makes it
+    fail that check.
 
 ## Other rules
 - A key is accepted if the characters up to it suit a mask that they choose, or are on the way to
@@ -47,6 +50,11 @@
   begin or end with a space. A prefix is written without separators, in either case, has to fit its
   mask, and may be used once. `when` is a word of its own, and every word after it is a prefix, even
   `or`.
+- A mask has a place for one more character, as "so far" needs, if the value would still suit it with
+  some letter or digit added at the end. So `[9]99` has one after `12`, and `[A]99` doesn't. It makes
+  no difference whether the longer value would choose another mask, or could pass the check.
+- A check's words are in small letters. Its numbers are plain digits, and `explain` drops any zeros
+  that lead them.
 - A field's size isn't limited, since teams write their own field files.
 - A cell that's wider than its column pushes the rest of its row along, and is never cut.
 - A script with a mistake in it is not replayed at all.
