@@ -1,5 +1,6 @@
 // A field's masks, and the choice among them by a value's first characters.
 import ./characters { all_storable, bare, is_storable }
+import ./checks { Check }
 import ./layout { Layout, displayed, lay_out }
 import ./mask { Mask }
 import ./matching { beginning_is_held, begins, fills, head_begins }
@@ -7,7 +8,11 @@ import ./matching { beginning_is_held, begins, fills, head_begins }
 // A mask has one of these for each of its prefixes. The default mask's prefix is empty.
 pub data Choice { prefix: List<Char>, mask_number: Int, mask: Mask }
 
-pub type Field { pub readonly choices: List<Choice>, separators: Set<Char> }
+pub type Field {
+  pub readonly choices: List<Choice>,
+  separators: Set<Char>,
+  checks: Map<Int, List<Check>>,  // by mask number
+}
   // No two masks have the same prefix, so a value never has two to choose from.
   claim every later, choice in @choices {
     every earlier in 0..later { @choices[earlier].prefix != choice.prefix }
@@ -30,7 +35,7 @@ pub fn InvalidPrefix.message(self) -> Text {
   }
 }
 
-pub fn Field.new() -> Field { Field { choices: [], separators: Set() } }
+pub fn Field.new() -> Field { Field { choices: [], separators: Set(), checks: Map() } }
 
 pub fn Field.add(edit self, take choice: Choice) {
   claim succeeds
@@ -47,6 +52,12 @@ pub fn Field.add(edit self, take choice: Choice) {
   proof beginning_is_held(choice.mask, choice.prefix, 0, 0)
   @separators.extend(choice.mask.separators())
   @choices.push(choice)
+}
+
+pub fn Field.checks_of(self, mask_number: Int) -> [Check] { @checks.get(mask_number) else [] }
+
+pub fn Field.add_check(edit self, mask_number: Int, take check: Check) {
+  @checks.get_or_insert(mask_number, []).push(check)
 }
 
 fn Choice.suits(self, value: [Char]) -> Bool {

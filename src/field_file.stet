@@ -1,4 +1,6 @@
-// Reads a field file, whose lines are `mask MASK` or `mask MASK when PREFIX...`.
+// Reads a field file, whose lines are `mask MASK` or `mask MASK when PREFIX...`, each followed by
+// any number of `check METHOD [from N] [to N]`.
+import ./checks { Check, Method, Modulus, Weight }
 import ./field { Choice, Field }
 import ./lines { Line }
 import ./mask { Mask }
@@ -12,10 +14,6 @@ fn cut_at_when(text: Str) -> (Str, Str?) {
 }
 
 fn add_mask(edit field: Field, line: Line, mask_number: Int) {
-  if line.keyword != "mask" {
-    fail line.invalid("expected a line that starts with \"mask\"")
-  }
-
   (source, condition) = cut_at_when(line.rest)
   mask = Mask.parse(source.trim()) catch invalid { fail line.invalid(invalid.message()) }
   prefixes: List<Str> = if condition is some(words) { words.words().list() } else { [""] }
@@ -27,9 +25,60 @@ fn add_mask(edit field: Field, line: Line, mask_number: Int) {
   }
 }
 
+fn weight_of(word: Str) -> Weight? { Weight.of(try word.parse_digits(10)) }
+fn modulus_of(word: Str) -> Modulus? { Modulus.of(try word.parse_digits(10)) }
+
+fn method_of(words: [Str], line: Line) -> Method {
+  match words {
+    ["iban"] => :iban
+    ["luhn"] => :luhn
+    ["weights", _, .., "mod", modulus] => :weights(
+      words[1..words.size - 2].map(word => {
+        weight_of(word) else fail line.invalid("a weight must be a number from 0 to 999")
+      }),
+      modulus_of(modulus) else fail line.invalid("\"mod\" needs a number from 2 to 999"),
+    )
+    else => fail line.invalid(
+      `expected "iban", "luhn" or "weights W... mod M", then any "from N", then any "to N"`
+    )
+  }
+}
+
+// If the words end with this keyword and a position, removes both and returns the position.
+fn pop_position(edit words: List<Str>, keyword: Str, places: Int, line: Line) -> Int? {
+  if words.get(words.size - 2) != keyword { return none }
+  if words[words.size - 1].parse_digits(10) is some(position) and 1 <= position <= places {
+    words.truncate(words.size - 2)
+    return position
+  }
+
+  fail line.invalid("\"{keyword}\" needs a position from 1 to {places}")
+}
+
+fn add_check(edit field: Field, line: Line) {
+  above = field.choices.last() else fail line.invalid("a check needs a mask above it")
+  places = above.mask.capacity()
+  var words = line.rest.words().list()
+  to = pop_position(edit words, "to", places, line)
+  from = pop_position(edit words, "from", places, line) else 1
+  method = method_of(words, line)
+  if to is some(last) and from > last { fail line.invalid(`"from" can't be greater than "to"`) }
+  field.add_check(above.mask_number, Check { method, from, to })
+}
+
 pub fn parse(text: Str) -> Field {
-  var field = Field.new()
-  for at, line in lines.read(text) { add_mask(edit field, line, at + 1) }
+  var field = Field.new(), mask_number = 0
+  for line in lines.read(text) {
+    match line.keyword {
+      "mask" => {
+        mask_number += 1
+        add_mask(edit field, line, mask_number)
+      }
+      "check" => add_check(edit field, line)
+      else => fail line.invalid(`expected a line that starts with "mask" or "check"`)
+    }
+  }
+
   if field.choices.is_empty() { fail NoMasks {} }
   field
 }
