@@ -1,7 +1,7 @@
 // A field's masks, and the choice among them by a value's first characters.
 import ./characters { all_storable, bare, is_storable }
 import ./checks { Check }
-import ./layout { Layout, displayed, lay_out }
+import ./layout { Layout, Status, displayed, lay_out }
 import ./mask { Mask }
 import ./matching { beginning_is_held, begins, fills, head_begins }
 
@@ -64,6 +64,11 @@ fn Choice.suits(self, value: [Char]) -> Bool {
   claim result == begins(@mask, value, 0, 0)
 
   lay_out(@mask, value).status != :mismatch
+}
+
+// A mask treats all letters alike, and all digits.
+fn Choice.has_place_after(self, value: [Char]) -> Bool {
+  value.size < @mask.capacity() and (@suits(value + ['0']) or @suits(value + ['A']))
 }
 
 // Returns true if the value is the beginning of this prefix, but not yet all of it.
@@ -133,6 +138,13 @@ pub spec fn Field.display_of(self, value: [Char]) -> [Char] {
   displayed(choice.mask, value, 0, 0)
 }
 
+// Returns the status of a value that fills the mask that it chooses.
+fn Field.checked_status(self, choice: Choice, value: [Char]) -> Status {
+  checks = @checks_of(choice.mask_number)
+  at = checks.find_where(check => not check.accepts(value)) else return :complete
+  :fails_check(at + 1, checks[at].covers(value.size + 1) and choice.has_place_after(value))
+}
+
 pub fn Field.view(self, value: [Char]) -> View {
   claim if all_storable(value) { bare(result.layout.display) == value }
   claim (result.layout.status == :complete) == @is_filled_by(value)
@@ -142,7 +154,8 @@ pub fn Field.view(self, value: [Char]) -> View {
 
   is_undecided = @choices.any(choice => choice.is_ahead_of(value))
   if @choose(value) is some(choice) {
-    layout = lay_out(choice.mask, value)
+    var layout = lay_out(choice.mask, value)
+    if layout.status == :complete { layout.status = @checked_status(choice, value) }
     if layout.status != :mismatch or not is_undecided {
       return View { layout, mask_number: choice.mask_number }
     }

@@ -1,3 +1,4 @@
+import ./field_file
 import ./helpers { field_of }
 import ./layout { Status }
 
@@ -34,3 +35,21 @@ test "a prefix has to be new, and to fit its mask" {
   prefix = each("A", "123", "1-")
   expect field_of([(prefix, "9-9")]) fails InvalidPrefix.does_not_fit(_)
 }
+
+fn status_in(field_text: Str, value: Str) -> Text {
+  field_file.parse(field_text).shown(value).1.text()
+}
+
+test "so far needs a place after this very value, and not just a mask with more places" {
+  expect status_in("mask {each("[9]99", "99[A]", "99[ 999]")}\ncheck luhn", "12")
+    == "fails check 1 so far"
+  expect status_in("mask {each("[A]99", "9[A]9", "99")}\ncheck luhn", "12") == "fails check 1"
+}
+
+test "so far is about the chosen mask and the named check alone" {
+  expect status_in("mask 99\ncheck luhn\nmask 999 when 123", "12") == "fails check 1"
+  expect status_in("mask 99[9]\ncheck luhn to 2\ncheck luhn", "12") == "fails check 1"
+  expect status_in("mask 99[9]\ncheck luhn to 3\ncheck luhn to 2", "12") == "fails check 1 so far"
+}
+
+expect status_in("mask [AA99X]\ncheck iban", "") == "complete"

@@ -9,6 +9,18 @@ pub type Status =
   | complete    // the value fills the mask, using each optional part wholly or not at all
   | incomplete  // more characters at the end could make it complete
   | mismatch    // it has a character of the wrong kind, or too many
+  // A field gives this in place of `complete`. It's "so far" if the check could cover more.
+  | fails_check(number: Int, is_so_far: Bool)
+
+pub fn Status.text(self) -> Text {
+  match self {
+    :complete => "complete"
+    :incomplete => "incomplete"
+    :mismatch => "mismatch"
+    :fails_check(number, false) => "fails check {number}"
+    :fails_check(number, true) => "fails check {number} so far"
+  }
+}
 
 pub data Layout { display: List<Char>, status: Status }
 

@@ -53,7 +53,7 @@ test "every small mask and value agree with the model" {
   for mask in helpers.small_masks() {
     for value in values {
       layout = lay_out(mask, value.char_list())
-      expect (Text.from_chars(layout.display), "{layout.status.name}")
+      expect (Text.from_chars(layout.display), layout.status.text())
         == model.format(mask.source, value)
     }
   }

@@ -42,7 +42,7 @@ fn cells(label: Str, outcome: Outcome, entry: Entry) -> List<Text> {
     "{entry.cursor}",
     "\"{Text.from_chars(entry.value)}\"",
     if entry.view.mask_number is some(number) { "{number}" } else { "-" },
-    "{layout.status.name}{note}",
+    "{layout.status.text()}{note}",
   ]
 }
 
