@@ -1,4 +1,5 @@
 // Describes a field's masks in words.
+import ./checks { Check }
 import ./field { Choice, Field }
 import ./mask { Mask, Step }
 
@@ -136,6 +137,28 @@ fn describe_completion(choices: [Choice], field: Field) -> Text {
   describe_sizes(Set.of(sizes).keys().sorted())
 }
 
+fn describe_check(check: Check) -> Text {
+  method: Text = match check.method {
+    :iban => "iban"
+    :luhn => "luhn"
+    :weights(weights, modulus) =>
+      "weights {weights.map(weight => "{weight}").join(" ")} mod {modulus}"
+  }
+
+  end: Text = if check.to is some(last) { "character {last}" } else { "the end" }
+  "{method}, from character {check.from} to {end}"
+}
+
+fn describe_checks(checks: [Check]) -> Text {
+  var text = ""
+  for at, check in checks {
+    heading = "check {at + 1}".pad_end("complete at".size)
+    text.add("  {heading}  {describe_check(check)}\n")
+  }
+
+  text
+}
+
 pub fn describe(field: Field) -> Text {
   masks = field.choices.chunks_by(choice => choice.mask_number)
   sections = masks.map(choices => {
@@ -145,7 +168,7 @@ pub fn describe(field: Field) -> Text {
         used for     {describe_use(choices, field)}
         made of      {describe_steps(mask)}
         complete at  {describe_completion(choices, field)}
-
+      {describe_checks(field.checks_of(choices[0].mask_number))}
       """
   })
 

@@ -148,3 +148,12 @@ test "each mask's sizes are those of its complete entries" (lines: [(Pattern, Co
 
   expect sentences.map(sentence => sizes_in(sentence)) == sizes.map(set => set.keys().sorted())
 }
+
+test "checks line up past the ninth, and don't change where a mask is complete" {
+  field = field_file.parse("mask AA99[9]" + "\ncheck iban".repeat(10))
+  expect explained(field, "complete at") == ["4 to 5 characters"]
+  expect describe(field).lines().last_items(2) == [
+    "  check 9      iban, from character 1 to the end",
+    "  check 10     iban, from character 1 to the end",
+  ]
+}

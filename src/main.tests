@@ -484,3 +484,36 @@ test "a check's position can't be beyond its mask" with scenarios {
       == complaint(1, `a.field: line 3: "to" needs a position from 1 to 5`)
   })
 }
+
+test "explain gives each check a line" with scenarios {
+  field = """
+    mask AA99 9999 9999 999 when NO
+    check iban
+
+    # The domestic number has a check digit of its own.
+    check   weights 5 4 3 2 7 6 5 4 3 2 1 mod 11 from 5
+    mask 999999999 9999[99]
+    check weights 3  7  1 mod 10 to 9
+    check luhn from 10 to 15
+    """
+  stdout = """
+    Mask 1: AA99 9999 9999 999
+      used for     entries that start with NO
+      made of      2 letters, 2 digits, " ", 4 digits, " ", 4 digits, " ", 3 digits
+      complete at  15 characters
+      check 1      iban, from character 1 to the end
+      check 2      weights 5 4 3 2 7 6 5 4 3 2 1 mod 11, from character 5 to the end
+
+    Mask 2: 999999999 9999[99]
+      used for     every other entry
+      made of      9 digits, " ", 4 digits, optionally (2 digits)
+      complete at  13 or 15 characters
+      check 1      weights 3 7 1 mod 10, from character 1 to character 9
+      check 2      luhn, from character 10 to character 15
+
+    """
+  with_tool(() => {
+    write_file("a.field", field)
+    expect run_command("explain a.field") == CommandResult { stdout }
+  })
+}
