@@ -1,3 +1,6 @@
+import ./field_file
+import ./model
+
 fn Check.takes(self, value: Str) -> Bool { @accepts(value.replace(" ", "").char_list()) }
 
 const iban = Check { method: :iban }
@@ -55,4 +58,28 @@ test "a check covers whichever of its characters the value has" {
 
 test "a check that covers nothing passes" {
   expect Check { method: each(iban, luhn, routing).method, from: 3 }.takes(each("", "A", "AB"))
+}
+
+type Digit = Int where 0 <= it <= 9
+type Worth = Int where 0 <= it <= 35
+
+// Every pair of check digits is tried, so that some values pass.
+test "each method agrees with the model" (country: [Worth; 2], account: List<Digit>, last: Worth?) {
+  written = each(
+    "iban",
+    "iban to 7",
+    "iban from 2",
+    "luhn",
+    "luhn from 3",
+    "luhn from 4 to 6",
+    "weights 999 0 7 mod 11 from 3",
+    "weights 3 1 mod 10 from 3 to 9",
+  )
+  check = field_file.parse("mask XXXXXXXXX\ncheck {written}").checks_of(1)[0]
+  head = country.map(letter => letter.to_radix(36, 1)).join("")
+  tail = account.map(digit => "{digit}").join("") + (last?.to_radix(36, 1) else "")
+  for pair in 0..100 {
+    value = "{head}{pair.zero_pad(2)}{tail}".upper_ascii()
+    expect (value, check.takes(value)) == (value, model.passes(written, value))
+  }
 }

@@ -68,7 +68,70 @@ pub fn format(mask: Str, value: Str) -> (Text, Text) {
   (display + value[used..], status)
 }
 
-pub data Rule { prefix: Text, mask: Text, number: Int }
+fn number_in(word: Str) -> Int { word.to_int() else panic("not a number") }
+
+fn is_iban(text: Str) -> Bool {
+  if text.size < 5 or text[2..4].to_int() is not some(2..=98) { return false }
+  var written = text[4..] + text[..4], remainder = 0
+  for at, letter in "ABCDEFGHIJKLMNOPQRSTUVWXYZ".char_list() {
+    written = written.replace("{letter}", "{10 + at}")
+  }
+
+  for digit in written.chars { remainder = number_in("{remainder}{digit}") % 97 }
+  remainder == 1
+}
+
+// A check is kept as it's written, as in "luhn from 2".
+fn number_after(keyword: Str, check: Str) -> Int? {
+  words = check.words().list()
+  number_in(words[(try words.find(keyword)) + 1])
+}
+
+fn covered(check: Str, value: Str) -> Text {
+  var text = ""
+  for position in (number_after("from", check) else 1)..=value.size {
+    text.add(value[position - 1..position])
+    if number_after("to", check) == position { break }
+  }
+
+  text
+}
+
+pub fn passes(check: Str, value: Str) -> Bool {
+  text = covered(check, value)
+  if text == "" { return true }
+  if check.starts_with("iban") { return is_iban(text) }
+  if text.bytes.any(char => char.is_letter()) { return false }
+  var digits = text.chars.map(digit => number_in("{digit}")), sum = 0
+  if number_after("mod", check) is some(modulus) {
+    var weights =
+      check.cut_text("mod").0.repeat(text.size).words().filter_map(word => word.to_int())
+    while digits.pop() is some(digit) and weights.pop() is some(weight) { sum += digit * weight }
+    return sum % modulus == 0
+  }
+
+  while digits.pop() is some(digit) {
+    sum += digit
+    if digits.pop() is some(second) { sum += [0, 2, 4, 6, 8, 1, 3, 5, 7, 9][second] }
+  }
+
+  sum % 10 == 0
+}
+
+pub data Rule { prefix: Text, mask: Text, number: Int, checks: List<Text> }
+
+// The value fills the rule's mask.
+fn Rule.verdict(self, value: Str) -> Text {
+  for at, check in @checks {
+    if passes(check, value) { continue }
+    has_place = shapes(@mask).any(shape => progress(shape, value) == (value.size, false))
+    would_cover = covered(check, value + "?").ends_with("?")
+    return "fails check {at + 1}" + if has_place and would_cover { " so far" } else { "" }
+  }
+
+  "complete"
+}
+
 pub data Model { rules: List<Rule>, value: Text = "", cursor: Int = 0 }
 
 fn Model.rule_for(self, value: Str) -> Rule? {
@@ -86,6 +149,7 @@ fn Model.show(self, value: Str) -> Picture {
   if @rule_for(value) is some(rule) {
     (display, status) = format(rule.mask, value)
     picture = Picture { display, status, mask: "{rule.number}" }
+    if picture.status == "complete" { picture.status = rule.verdict(value) }
   }
 
   is_undecided = picture.status == "mismatch" and @ahead(value).size > 0

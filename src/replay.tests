@@ -32,9 +32,21 @@ table Symbol | text: Str {
   stray      | "?"
 }
 
+// The small moduli let many values pass, and so reach a mask's later checks.
+table CheckLine | text: Str                    | places_needed: Int {
+  iban          | "iban"                       | 1
+  late_iban     | "iban from 4"                | 4
+  luhn          | "luhn"                       | 1
+  late_luhn     | "luhn from 3 to 4"           | 4
+  even          | "weights 1 mod 2"            | 1
+  early         | "weights 1 2 mod 3 to 2"     | 2
+  late          | "weights 0 1 1 mod 2 from 2" | 2
+}
+
 type Count = Int where 1 <= it <= 5
 type Length = Int where 1 <= it <= 45
 type Position = Int where 0 <= it <= 12
+type Slot = Int where 0 <= it <= 4  // which mask a check is for
 
 type Input =
   | character(Character)
@@ -115,15 +127,24 @@ fn Session.apply(edit self, change: Edit) {
   }
 }
 
-// Returns a field file and its rules, without the prefixes that it would be refused for.
-fn field_with(masks: [(Str, Pattern?)]) -> (Text, List<Rule>) {
+// Returns a field file and its rules, without the prefixes and checks that it would be refused for.
+fn field_with(
+  masks: [(Str, Pattern?)],
+  check_lines: [(Slot, CheckLine)] = [],
+) -> (Text, List<Rule>) {
   var lines = List<Text>(), rules = List<Rule>()
-  for (words, pattern) in masks {
+  for at, (words, pattern) in masks {
     mask = pattern?.text else continue
     prefixes = words.split(' ').filter(prefix => model.format(mask, prefix).1 != "mismatch")
     if prefixes.is_empty() { continue }
-    lines.push(if words == "" { "mask {mask}" } else { "mask {mask} when {prefixes.join(" ")}" })
-    for prefix in prefixes { rules.push(Rule { prefix, mask, number: lines.size }) }
+    checks = check_lines
+      .filter(((slot, line)) => slot == at and line.places_needed <= model.places(mask))
+      .map(((_, line)) => Text(line.text))
+    mask_line = if words == "" { "mask {mask}" } else { "mask {mask} when {prefixes.join(" ")}" }
+    lines.push(([mask_line] + checks).join("\ncheck "))
+    for prefix in prefixes {
+      rules.push(Rule { prefix, mask, number: lines.size, checks })
+    }
   }
 
   (lines.join("\n# A comment has no number.\n"), rules)
@@ -139,18 +160,40 @@ fn replayed(field_text: Str, script_text: Str) -> List<Text> {
   rows[1..]
 }
 
-test "a replay prints what the model does" (masks: [Pattern?; 4], edits: [Edit; 40]) {
-  (field_text, rules) = field_with([
-    ("12 2A1", masks[2]),
-    ("", masks[0]),
-    ("1", masks[1]),
-    ("AB", masks[3]),
-    ("B", :long),
-  ])
+// Returns a field file, and the model's session in that field.
+fn modeled(masks: [Pattern?; 4], checks: [(Slot, CheckLine)], edits: [Edit]) -> (Text, Session) {
+  (field_text, rules) = field_with(
+    [("12 2A1", masks[2]), ("", masks[0]), ("1", masks[1]), ("AB", masks[3]), ("B", :long)],
+    checks,
+  )
   var session = Session { model: Model { rules } }
   _ = session.model.set("", "")
   for change in edits { session.apply(change) }
+  (field_text, session)
+}
+
+test "a replay prints what the model does" (masks: [Pattern?; 4], edits: [Edit; 40]) {
+  (field_text, session) = modeled(masks, [], edits)
   expect replayed(field_text, session.lines.join("\n")) == session.rows
+}
+
+// No mask here has more than nine checks.
+fn as_if_passed(printed: Str) -> Text {
+  (before, some(after)) = printed.cut_text("fails check ") else return printed
+  before + "complete" + after[1..].trim_prefix(" so far")
+}
+
+test "checks fail as the model says, and change nothing else in a replay" (
+  masks: [Pattern?; 4],
+  checks: [(Slot, CheckLine); 9],
+  edits: [Edit; 40],
+) {
+  (checked_field, session) = modeled(masks, checks, edits)
+  plain_field = checked_field.lines().filter(line => not line.starts_with("check")).join("\n")
+  script_text = session.lines.join("\n")
+  rows = replayed(checked_field, script_text)
+  expect rows == session.rows
+  expect rows.map(printed => as_if_passed(printed)) == replayed(plain_field, script_text)
 }
 
 test "a long paste goes in whole, or is refused whole" {
