@@ -1,5 +1,13 @@
 # A payee's account: an IBAN from one of these countries, or a sort code and an account number.
 mask AA99 9999 9999 9999 9999 99  when DE
+check iban
+
 mask AA99 AAAA 9999 9999 9999 99  when GB IE
+check iban
+
+# The Norwegian account number inside has a check digit of its own.
 mask AA99 9999 9999 999           when NO
+check iban
+check weights 5 4 3 2 7 6 5 4 3 2 1 mod 11 from 5
+
 mask 99-99-99 9999999[9]

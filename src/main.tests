@@ -159,6 +159,21 @@ test "the example account field takes whole account numbers, and no more" with s
   })
 }
 
+test "the example account field notices a mistyped IBAN from each country" with scenarios {
+  (mistyped, check_number) = each(
+    ("DE89 3704 0044 0532 0130 01", 1),
+    ("GB28 NWBK 6016 1331 9268 19", 1),
+    ("IE29 AIBK 9311 5212 3456 87", 1),
+    ("NO93 8601 1117 948", 1),
+    ("NO66 8601 1117 948", 2),
+  )
+  with_examples(() => {
+    outcome = run_command("replay examples/account.field -", input: "paste {mistyped}")
+    expect outcome.stdout.contains("\"{mistyped}|\"")
+    expect outcome.stdout.ends_with("  fails check {check_number}\n")
+  })
+}
+
 test "lines that end with a lone carriage return aren't run together" with scenarios {
   message = "standard input: line 1: lines must end with LF or CR LF, not U+000D"
   with_tool(() => {
