@@ -64,6 +64,21 @@ echo "mask $(repeat X 2000)" > field
 full="$(repeat 7 1999)Z"
 echo "paste $full" | expect_last_row "paste \"$full|\" 2000 \"$full\" 1 complete"
 
+# Each method checks the whole of a very long value. In the IBAN, every 97 leaves nothing over.
+printf 'mask %s[X]\ncheck iban\n' "$(repeat X 2000)" > field
+full="RF04$(repeat 97 998)"
+echo "paste $full" | expect_last_row "paste \"$full|\" 2000 \"$full\" 1 complete"
+full="RF0487$(repeat 97 997)"
+echo "paste $full" | expect_last_row "paste \"$full|\" 2000 \"$full\" 1 fails check 1 so far"
+{
+  echo "mask $(repeat 9 2000)"
+  yes 'check luhn' | head -n 10000
+  echo "check weights $(repeat '999 ' 100000) mod 999"
+  echo "check weights 1 $(repeat '0 ' 1999) mod 999"
+} > field
+full=$(repeat 9 2000)
+echo "paste $full" | expect_last_row "paste \"$full|\" 2000 \"$full\" 1 fails check 10002"
+
 # A reader that stops early gets the usual code for a closed pipe.
 yes left | head -n 10000 > script
 { code=0; "$PROGRAM" replay field script 2> err || code=$?; echo "$code" > code; } | head -n 1 > out
