@@ -1,5 +1,8 @@
 // Verifies the check digits in a value.
 import ./characters { Kind, is_storable }
+import ./passing {
+  all_digits, is_in_range, luhn_total, passes, satisfies, weighted_total, written_number,
+}
 
 pub type Weight = Int where 0 <= it <= 999
 pub type Weights = List<Weight> where it.size > 0
@@ -10,7 +13,11 @@ pub type Method = iban | luhn | weights(Weights, Modulus)
 // Positions count the value's characters from 1, and both ends are included.
 pub data Check { method: Method, from: Int = 1, to: Int? = none } where 1 <= from <= (to else from)
 
-pub fn Check.covers(self, position: Int) -> Bool { @from <= position <= (@to else position) }
+pub fn Check.covers(self, position: Int) -> Bool {
+  claim result == is_in_range(self, position)
+
+  @from <= position <= (@to else position)
+}
 
 fn is_number(chars: [Char]) -> Bool { chars.all(char => Kind.digit.accepts(char)) }
 
@@ -23,8 +30,12 @@ fn worth(char: Char) -> Int {
 
 // Divides as it goes, since the whole number is too long for an Int.
 fn remainder_by_97(chars: [Char]) -> Int {
+  claim result == written_number(chars) % 97
+
   var remainder = 0
-  for char in chars {
+  for at, char in chars {
+    invariant written_number(chars[..at]) >= 0 and remainder == written_number(chars[..at]) % 97
+
     shift = if worth(char) < 10 { 10 } else { 100 }
     remainder = (remainder * shift + worth(char)) % 97
   }
@@ -33,6 +44,8 @@ fn remainder_by_97(chars: [Char]) -> Int {
 }
 
 fn passes_iban(chars: [Char]) -> Bool {
+  claim result == satisfies(:iban, chars)
+
   chars.size >= 5
     and is_number(chars[2..4])
     and 2 <= worth(chars[2]) * 10 + worth(chars[3]) <= 98
@@ -40,8 +53,13 @@ fn passes_iban(chars: [Char]) -> Bool {
 }
 
 fn luhn_sum(digits: [Char]) -> Int {
+  proved require all_digits(digits)
+  claim result == luhn_total(digits, false)
+
   var sum = 0, is_doubled = false
-  for digit in reverse digits {
+  for at, digit in reverse digits {
+    invariant luhn_total(digits[..at], is_doubled) + sum == luhn_total(digits, false)
+
     term = if is_doubled { 2 * worth(digit) } else { worth(digit) }
     sum += if term > 9 { term - 9 } else { term }
     is_doubled = not is_doubled
@@ -51,16 +69,25 @@ fn luhn_sum(digits: [Char]) -> Int {
 }
 
 fn weighted_sum(digits: [Char], weights: Weights) -> Int {
-  var sum = 0
-  for at, digit in digits {
-    from_right = digits.size - 1 - at
-    sum += worth(digit) * weights[weights.size - 1 - from_right % weights.size]
+  proved require all_digits(digits)
+  claim result == weighted_total(digits, weights, weights.size - 1)
+
+  var sum = 0, weight_at = weights.size - 1
+  for at, digit in reverse digits {
+    invariant 0 <= weight_at < weights.size
+    invariant weighted_total(digits[..at], weights, weight_at) + sum
+      == weighted_total(digits, weights, weights.size - 1)
+
+    sum += worth(digit) * weights[weight_at]
+    weight_at = (weight_at - 1).floor_mod(weights.size)
   }
 
   sum
 }
 
 pub fn Check.accepts(self, value: [Char]) -> Bool {
+  claim result == passes(self, value)
+
   if value.size < @from { return true }
   covered = value.first_items(@to else value.size)[@from - 1..]
   match @method {

@@ -14,7 +14,8 @@ pub type Entry {
 } where 0 <= cursor <= view.layout.display.size
   // What the user sees, without its separators, is the value that's stored.
   claim all_storable(@value) and bare(@view.layout.display) == @value
-  claim (@view.layout.status == :complete) == @field.is_filled_by(@value)
+  claim (@view.layout.status == :complete) == @field.is_completed_by(@value)
+  claim @field.is_checked_as(@value, @view.layout.status)
   claim (@view.layout.status != :mismatch) == @field.fits(@value)
   claim @field.is_shown_as(@value, @view)
   claim every method { identical(@field, old @field) }

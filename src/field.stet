@@ -3,7 +3,10 @@ import ./characters { all_storable, bare, is_storable }
 import ./checks { Check }
 import ./layout { Layout, Status, displayed, lay_out }
 import ./mask { Mask }
-import ./matching { beginning_is_held, begins, fills, head_begins }
+import ./matching {
+  beginning_is_held, begins, fills, has_next_place, head_begins, only_kind_matters,
+}
+import ./passing { is_in_range, passes }
 
 // A mask has one of these for each of its prefixes. The default mask's prefix is empty.
 pub data Choice { prefix: List<Char>, mask_number: Int, mask: Mask }
@@ -57,6 +60,13 @@ pub fn Field.add(edit self, take choice: Choice) {
 pub fn Field.checks_of(self, mask_number: Int) -> [Check] { @checks.get(mask_number) else [] }
 
 pub fn Field.add_check(edit self, mask_number: Int, take check: Check) {
+  claim @checks_of(mask_number) == (old self).checks_of(mask_number) + [old check]
+  claim every other: Int {
+    if other != mask_number { @checks_of(other) == (old self).checks_of(other) }
+  }
+
+  claim @choices == old @choices
+
   @checks.get_or_insert(mask_number, []).push(check)
 }
 
@@ -68,6 +78,18 @@ fn Choice.suits(self, value: [Char]) -> Bool {
 
 // A mask treats all letters alike, and all digits.
 fn Choice.has_place_after(self, value: [Char]) -> Bool {
+  claim result == has_next_place(@mask, value)
+
+  prove every char: Char {
+    if begins(@mask, value + [char], 0, 0) {
+      value.size < @mask.capacity()
+        and (begins(@mask, value + ['0'], 0, 0) or begins(@mask, value + ['A'], 0, 0))
+    }
+  } by {
+    beginning_is_held(@mask, value + [char], 0, 0)
+    only_kind_matters(@mask, value, char, 0, 0)
+  }
+
   value.size < @mask.capacity() and (@suits(value + ['0']) or @suits(value + ['A']))
 }
 
@@ -99,6 +121,42 @@ pub spec fn Field.can_hold(self, head: [Char], size: Int) -> Bool {
 
 pub spec fn Field.is_filled_by(self, value: [Char]) -> Bool {
   any choice in @choices { @chooses(choice, value) and fills(choice.mask, value, 0, 0) }
+}
+
+// The value fills the mask that it chooses, and passes all that mask's checks.
+pub spec fn Field.is_completed_by(self, value: [Char]) -> Bool {
+  any choice in @choices {
+    @chooses(choice, value)
+      and fills(choice.mask, value, 0, 0)
+      and every check in @checks_of(choice.mask_number) { passes(check, value) }
+  }
+}
+
+// That check is the first of the mask's that the value fails. It's "so far" just when the mask has
+// a place for one more character, which the check would cover.
+spec fn Field.is_first_failure(
+  self,
+  choice: Choice,
+  value: [Char],
+  number: Int,
+  is_so_far: Bool,
+) -> Bool {
+  checks = @checks_of(choice.mask_number)
+  1 <= number <= checks.size
+    and not passes(checks[number - 1], value)
+    and is_so_far
+      == (has_next_place(choice.mask, value) and is_in_range(checks[number - 1], value.size + 1))
+    and every earlier in 0..number - 1 { passes(checks[earlier], value) }
+}
+
+// A check is named just when the value fills its mask without completing it, and is the right one.
+pub spec fn Field.is_checked_as(self, value: [Char], status: Status) -> Bool {
+  :fails_check(number, is_so_far) = status else return (status == :complete) == @is_filled_by(value)
+  any choice in @choices {
+    @chooses(choice, value)
+      and fills(choice.mask, value, 0, 0)
+      and @is_first_failure(choice, value, number, is_so_far)
+  }
 }
 
 pub fn Field.choose(self, value: [Char]) -> Choice? {
@@ -140,6 +198,12 @@ pub spec fn Field.display_of(self, value: [Char]) -> [Char] {
 
 // Returns the status of a value that fills the mask that it chooses.
 fn Field.checked_status(self, choice: Choice, value: [Char]) -> Status {
+  claim match result {
+    :complete => every check in @checks_of(choice.mask_number) { passes(check, value) }
+    :fails_check(number, is_so_far) => @is_first_failure(choice, value, number, is_so_far)
+    :incomplete | :mismatch => false
+  }
+
   checks = @checks_of(choice.mask_number)
   at = checks.find_where(check => not check.accepts(value)) else return :complete
   :fails_check(at + 1, checks[at].covers(value.size + 1) and choice.has_place_after(value))
@@ -147,7 +211,8 @@ fn Field.checked_status(self, choice: Choice, value: [Char]) -> Status {
 
 pub fn Field.view(self, value: [Char]) -> View {
   claim if all_storable(value) { bare(result.layout.display) == value }
-  claim (result.layout.status == :complete) == @is_filled_by(value)
+  claim (result.layout.status == :complete) == @is_completed_by(value)
+  claim @is_checked_as(value, result.layout.status)
   claim (result.layout.status != :mismatch) == @fits(value)
   claim @is_shown_as(value, result)
   claim result.layout.display == @display_of(value)

@@ -157,6 +157,7 @@ pub fn lay_out(mask: Mask, value: [Char]) -> Layout {
   claim if all_storable(value) { bare(result.display) == value }
   claim (result.status == :complete) == fills(mask, value, 0, 0)
   claim (result.status != :mismatch) == begins(mask, value, 0, 0)
+  claim result.status is not :fails_check(_, _)
   claim result.display == displayed(mask, value, 0, 0)
 
   // Whichever reading it takes, no separator is missing, out of place or made up.

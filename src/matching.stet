@@ -33,6 +33,11 @@ pub spec fn begins(mask: Mask, value: [Char], at: Int, placed: Int) -> Bool {
   }
 }
 
+// The mask has a place for one more character after the whole value.
+pub spec fn has_next_place(mask: Mask, value: [Char]) -> Bool {
+  any char: Char { begins(mask, value + [char], 0, 0) }
+}
+
 // The display follows the mask symbol for symbol, with each separator as it's written and a
 // suitable character in each place. Unless it has to be whole, it may stop at a place or a "[".
 pub spec fn spells(mask: Mask, display: [Char], at: Int, is_whole: Bool) -> Bool {
@@ -80,6 +85,20 @@ pub proof fn head_begins(mask: Mask, head: [Char], tail: [Char], at: Int, placed
     :open(close_at) if not begins(mask, head + tail, at + 1, placed) =>
       head_begins(mask, head, tail, close_at + 1, placed)
     else => head_begins(mask, head, tail, at + 1, placed)
+  }
+}
+
+pub proof fn only_kind_matters(mask: Mask, head: [Char], last: Char, at: Int, placed: Int) {
+  require 0 <= at <= mask.steps.size, 0 <= placed <= head.size
+  require begins(mask, head + [last], at, placed)
+  decreases mask.steps.size - at
+  claim begins(mask, head + ['0'], at, placed) or begins(mask, head + ['A'], at, placed)
+
+  match mask.steps[at] {
+    :place(_) => if placed < head.size { only_kind_matters(mask, head, last, at + 1, placed + 1) }
+    :open(close_at) if not begins(mask, head + [last], at + 1, placed) =>
+      only_kind_matters(mask, head, last, close_at + 1, placed)
+    else => only_kind_matters(mask, head, last, at + 1, placed)
   }
 }
 
