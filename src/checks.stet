@@ -1,5 +1,5 @@
 // Verifies the check digits in a value.
-import ./characters { Kind, is_storable }
+import ./characters { Kind, all_storable, is_storable }
 import ./passing {
   all_digits, is_in_range, luhn_total, passes, satisfies, weighted_total, written_number,
 }
@@ -58,6 +58,7 @@ fn luhn_sum(digits: [Char]) -> Int {
 
   var sum = 0, is_doubled = false
   for at, digit in reverse digits {
+    invariant 0 <= sum <= 9 * (digits.size - at)
     invariant luhn_total(digits[..at], is_doubled) + sum == luhn_total(digits, false)
 
     term = if is_doubled { 2 * worth(digit) } else { worth(digit) }
@@ -74,7 +75,7 @@ fn weighted_sum(digits: [Char], weights: Weights) -> Int {
 
   var sum = 0, weight_at = weights.size - 1
   for at, digit in reverse digits {
-    invariant 0 <= weight_at < weights.size
+    invariant 0 <= weight_at < weights.size and 0 <= sum <= 9 * 999 * (digits.size - at)
     invariant weighted_total(digits[..at], weights, weight_at) + sum
       == weighted_total(digits, weights, weights.size - 1)
 
@@ -86,7 +87,9 @@ fn weighted_sum(digits: [Char], weights: Weights) -> Int {
 }
 
 pub fn Check.accepts(self, value: [Char]) -> Bool {
+  proved require all_storable(value)
   claim result == passes(self, value)
+  claim never panics
 
   if value.size < @from { return true }
   covered = value.first_items(@to else value.size)[@from - 1..]

@@ -198,12 +198,14 @@ pub spec fn Field.display_of(self, value: [Char]) -> [Char] {
 
 // Returns the status of a value that fills the mask that it chooses.
 fn Field.checked_status(self, choice: Choice, value: [Char]) -> Status {
+  proved require begins(choice.mask, value, 0, 0)
   claim match result {
     :complete => every check in @checks_of(choice.mask_number) { passes(check, value) }
     :fails_check(number, is_so_far) => @is_first_failure(choice, value, number, is_so_far)
     :incomplete | :mismatch => false
   }
 
+  proof beginning_is_held(choice.mask, value, 0, 0)
   checks = @checks_of(choice.mask_number)
   at = checks.find_where(check => not check.accepts(value)) else return :complete
   :fails_check(at + 1, checks[at].covers(value.size + 1) and choice.has_place_after(value))
