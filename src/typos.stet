@@ -37,11 +37,7 @@ proof fn remainder_changes(right: [Char], wrong: [Char], at: Int) {
   claim (written_number(right) - written_number(wrong)) % 97 != 0
 
   last = right.size - 1
-  if at == last {
-    prove right[..last] == wrong[..last]
-  } else {
-    remainder_changes(right[..last], wrong[..last], at)
-  }
+  if at < last { remainder_changes(right[..last], wrong[..last], at) }
 }
 
 // Doubled or not, the ten digits add ten different amounts, from 0 to 9.
@@ -51,9 +47,7 @@ proof fn luhn_total_changes(right: [Char], wrong: [Char], at: Int, doubles_last:
   claim (luhn_total(right, doubles_last) - luhn_total(wrong, doubles_last)) % 10 != 0
 
   last = right.size - 1
-  if at == last {
-    prove right[..last] == wrong[..last]
-  } else {
+  if at < last {
     luhn_total_changes(right[..last], wrong[..last], at, not doubles_last)
   }
 }
