@@ -37,8 +37,8 @@ mistake in a file, 2 for a wrong command line or an unreadable file, and 3 if th
 replay couldn't be written. If a pipe's reader stops early, as `head` does, it's 141.
 
 ## Fields
-A field file has a line for each mask. Here and in scripts, a line that starts with `#` is a comment.
-Lines end with LF or CR LF, and any other line break inside one is a mistake.
+A field file has a line for each mask and each check. Here and in scripts, a line that starts with `#`
+is a comment. Lines end with LF or CR LF, and any other line break inside one is a mistake.
 
     mask AA99 9999 9999[ 9999]
     mask AA-999999[/XX]  when RF QR
@@ -52,6 +52,35 @@ Lines end with LF or CR LF, and any other line break inside one is a mistake.
 The longest `when` prefix that the value starts with chooses the mask. One mask may have no `when`,
 and takes every other value. `explain` allows for that, as in "3 (but not 34 or 37)", and lists only
 the lengths at which an entry that chooses the mask can be complete.
+
+## Checks
+A `check` line verifies the check digits of the nearest mask above it. Each mask's checks are numbered
+from 1. **Passing them doesn't show that an account exists,** or whose it is.
+
+    mask AA99 9999 9999 999 when NO
+    check iban
+    check weights 5 4 3 2 7 6 5 4 3 2 1 mod 11 from 5
+
+A check may end with `from N`, `to N`, or both in that order. These count the stored value's
+characters from 1, inclusively, and can't be beyond the mask's number of places. The check covers
+whichever of those characters the value has, and passes if there are none.
+
+| Check | What it needs of the covered characters |
+|-|-|
+| `iban`, also for RF references | There are at least five, and the third and fourth are digits making 02 to 98. With the first four moved to the end, and A to Z written as 10 to 35, the number leaves 1 when divided by 97 |
+| `luhn` | They're digits. With every second one from the right doubled, starting with the last but one, and 9 taken from any result above 9, they add up to a multiple of 10 |
+| `weights W... mod M` | They're digits. With the last multiplied by the last weight, and so on leftwards, repeating the weights, they add up to a multiple of M. Each W is from 0 to 999, and M is from 2 to 999 |
+
+Only a value that fills its mask is checked. It's `complete` if it passes all that mask's checks, and
+otherwise its status names the first that fails, as in `fails check 2`. That's `fails check 2 so far`
+if the mask has a place for one more character, which that check would cover. A check never refuses an
+edit or changes the choice of mask. `explain` lists the checks after "complete at", which ignores them.
+
+Some slips still pass:
+- **A typo in a prefix may choose another mask,** and then only that mask's checks apply.
+- **`luhn` misses `09` swapped for `90`,** and what `weights` catches depends on its numbers.
+- **Several slips may cancel out,** and under a mask with several lengths, an unfinished number may
+  pass by chance.
 
 ## Scripts
 | Line | What it does |
@@ -70,7 +99,7 @@ display would have none. So under `9[9][9].99`, `12.50` goes in and `12.5` doesn
 separator will do, even a space, and their counts needn't agree. A paste may leave separators out,
 and its whitespace is ignored wherever it stands, since banks group one IBAN in different ways.
 
-That check has limits:
+That rule has limits:
 - **Typed separators and pasted whitespace decide nothing.** Under `9[9][9].99`, typing `12.5` still
   shows `1.25`.
 - **Where a separator's place can vary, the stored value doesn't record it,** and some numbers can't
@@ -87,13 +116,22 @@ For every mask that's accepted:
 - The length that "too long" is judged by is its number of places. No longer value suits the mask,
   and one of that length fills it.
 
+For every check, and every value of capitals and digits, however long:
+- The value passes exactly when the table of checks says so, and checking it never panics.
+- If it passes `iban` or `luhn`, changing one covered digit to another digit makes it fail that check.
+
 For every field and every sequence of edits:
 - The display without its separators is exactly the stored value.
 - The display and the mask number are those of the mask with the longest matching prefix. Unless the
   entry is a mismatch, the display follows that mask symbol for symbol, with no separator missing or
   added. The value is shown bare if it chooses no mask, or is partway through a prefix and doesn't
   suit the mask that it chooses so far.
-- An entry is complete exactly when it fills that mask.
+- An entry is complete exactly when it fills that mask and passes all that mask's checks. If it fills
+  the mask and isn't complete, its status names the first check that fails, with "so far" exactly
+  when the mask has a place for one more character that the check would cover.
+- With and without the field's checks, each key, paste, deletion and move has the same outcome, and
+  leaves the same value, display, cursor and mask number. It leaves the same status too, except that
+  complete may become a failed check.
 - An accepted key adds just its character at the cursor, and a refused one changes nothing.
   Backspace and delete remove just the nearest entered character on their side, and report no change
   exactly when there is none. Every other character keeps its order and its side of the cursor, even
@@ -119,17 +157,19 @@ For every script that's accepted:
 
 The proofs stop at the files on one side, and at the printed rows on the other. These are only tested:
 - Getting a file's text from the disk or from standard input.
-- Which texts are refused as masks, and which masks, prefixes and numbers a field file gives.
+- Which texts are refused as masks, and which masks, prefixes, numbers and checks a field file gives.
+  That includes that its `check` lines leave its masks and their numbers alone.
 - That every well-formed script is accepted.
 - All that's printed: `explain`, the rows of a replay, the messages and the exit codes.
 
-The tests compare all small masks, their layouts and whole rows of generated replays with a separate,
-plain model, and what `explain` says of generated fields with how they treat short values. They also
-run the files in examples/, and the two commands at the top of this page.
+The tests compare all small masks, their layouts, checks and whole rows of generated replays with a
+separate, plain model, and what `explain` says of generated fields with how they treat short values.
+They also run the files in examples/, and the two commands at the top of this page.
 
 The indexes that edits and layouts use are proved to be in range. Other indexes and sums, such as
 those in `explain`, are checked at run time.
 
 Nothing is proved about time or memory. An edit takes both in proportion to the mask's length times
-the value's. Reading or explaining a field takes time in proportion to the square of its number of
-prefixes, and explaining a mask, to the square of its number of optional parts.
+the value's, and each check adds time in proportion to the value's. Reading or explaining a field
+takes time in proportion to the square of its number of prefixes, and explaining a mask, to the square
+of its number of optional parts.
