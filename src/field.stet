@@ -1,6 +1,7 @@
 // A field's masks, and the choice among them by a value's first characters.
 import ./characters { all_storable, bare, is_storable }
 import ./checks { Check }
+import ./labels { Label }
 import ./layout { Layout, Status, displayed, lay_out }
 import ./mask { Mask }
 import ./matching {
@@ -15,6 +16,7 @@ pub type Field {
   pub readonly choices: List<Choice>,
   separators: Set<Char>,
   checks: Map<Int, List<Check>>,  // by mask number
+  pub readonly labels: Set<Label>,
 }
   // No two masks have the same prefix, so a value never has two to choose from.
   claim every later, choice in @choices {
@@ -38,7 +40,9 @@ pub fn InvalidPrefix.message(self) -> Text {
   }
 }
 
-pub fn Field.new() -> Field { Field { choices: [], separators: Set(), checks: Map() } }
+pub fn Field.new() -> Field {
+  Field { choices: [], separators: Set(), checks: Map(), labels: Set() }
+}
 
 pub fn Field.add(edit self, take choice: Choice) {
   claim succeeds
@@ -69,6 +73,8 @@ pub fn Field.add_check(edit self, mask_number: Int, take check: Check) {
 
   @checks.get_or_insert(mask_number, []).push(check)
 }
+
+pub fn Field.add_label(edit self, take label: Label) { @labels.add(label) }
 
 fn Choice.suits(self, value: [Char]) -> Bool {
   claim result == begins(@mask, value, 0, 0)

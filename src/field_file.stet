@@ -1,7 +1,8 @@
 // Reads a field file, whose lines are `mask MASK` or `mask MASK when PREFIX...`, each followed by
-// any number of `check METHOD [from N] [to N]`.
+// any number of `check METHOD [from N] [to N]`. A `label WORD` may stand anywhere.
 import ./checks { Check, Method, Modulus, Weight }
 import ./field { Choice, Field }
+import ./labels { label_of }
 import ./lines { Line }
 import ./mask { Mask }
 
@@ -66,6 +67,12 @@ fn add_check(edit field: Field, line: Line) {
   field.add_check(above.mask_number, Check { method, from, to })
 }
 
+fn add_label(edit field: Field, line: Line) {
+  label = label_of(line.rest.char_list())
+    else fail line.invalid("a label must be one word of the letters A to Z")
+  field.add_label(label)
+}
+
 pub fn parse(text: Str) -> Field {
   var field = Field.new(), mask_number = 0
   for line in lines.read(text) {
@@ -75,7 +82,8 @@ pub fn parse(text: Str) -> Field {
         add_mask(edit field, line, mask_number)
       }
       "check" => add_check(edit field, line)
-      else => fail line.invalid(`expected a line that starts with "mask" or "check"`)
+      "label" => add_label(edit field, line)
+      else => fail line.invalid(`expected a line that starts with "mask", "check" or "label"`)
     }
   }
 

@@ -23,7 +23,7 @@ test "a large field keeps every mask and prefix, in order" {
 
 test "a mistake is named with its line" {
   (line, message) = each(
-    ("AA99", `expected a line that starts with "mask" or "check"`),
+    ("AA99", `expected a line that starts with "mask", "check" or "label"`),
     ("mask when 1", "a mask needs at least one A, 9 or X"),
     ("mask 9x when 1", `character 2 of the mask, "x", isn't A, 9, X, a bracket or a separator`),
     ("mask 99 when", `"when" needs at least one prefix`),
@@ -152,3 +152,19 @@ test "a check's numbers are plain digits, and none is too long to refuse" {
   expect_refused("weights 1 mod {word}", `"mod" needs a number from 2 to 999`)
   expect_refused("iban from {word} to 5", `"from" needs a position from 1 to 5`)
 }
+
+test "a label may stand anywhere, in either case, and more than once" {
+  field = parse("label Iban\nmask 9 when 1\nlabel\t azAZ \ncheck luhn\nmask 99\nlabel IBAN")
+  expect field.labels.map(label => Text.from_chars(label)) == ["IBAN", "AZAZ"]
+  expect field.choices.map(choice => choice.mask_number) == [1, 2]
+  expect field.checks_of(1) == [Check { method: :luhn }]
+}
+
+test "a label is one word of the letters A to Z" {
+  word =
+    each("", "Sort code", "IBAN:", "No1", "A-C", "Nº", "ıban", "IBAN\u{a0}", "@", "[", "`", "\{")
+  expect mistake_in("mask 99\nlabel {word}")
+    == InvalidLine { number: 2, message: "a label must be one word of the letters A to Z" }
+}
+
+expect parse("label IBAN\n") fails NoMasks {}

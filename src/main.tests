@@ -532,3 +532,30 @@ test "explain gives each check a line" with scenarios {
     expect run_command("explain a.field") == CommandResult { stdout }
   })
 }
+
+test "explain says nothing of labels" with scenarios {
+  stdout = """
+    Mask 1: 99-99
+      used for     every entry
+      made of      2 digits, "-", 2 digits
+      complete at  4 characters
+      check 1      luhn, from character 1 to the end
+
+    """
+  with_tool(() => {
+    write_file("a.field", "mask 99-99\nlabel Account\ncheck luhn\n")
+    expect run_command("explain a.field") == CommandResult { stdout }
+  })
+}
+
+test "a label that isn't one word is reported with its line" with scenarios {
+  (field, line) = each(
+    ("mask 99-99-99\nlabel Sort code\n", 2),
+    ("mask 99-99-99\nlabel Account\nlabel IBAN:\n", 3),
+  )
+  with_tool(() => {
+    write_file("a.field", field)
+    expect run_command("replay a.field -", input: "type 1\n")
+      == complaint(1, "a.field: line {line}: a label must be one word of the letters A to Z")
+  })
+}
