@@ -5,6 +5,7 @@ must only panic explicitly
 import ./characters { all_storable, bare, is_storable }
 import ./field { Field, Refusal, View, beginning_has_room }
 import ./grouping { moves_separator, shows_separators }
+import ./labels { label_size }
 
 pub type Entry {
   pub readonly field: Field,
@@ -112,6 +113,10 @@ pub fn Entry.type_key(edit self, key: Char) -> Outcome {
 }
 
 pub fn Entry.paste(edit self, text: [Char]) -> Outcome {
+  @paste_number(text[label_size(@field.labels, text)..])
+}
+
+fn Entry.paste_number(edit self, text: [Char]) -> Outcome {
   spec entered = (old @field).entered(text)
   spec before = (old self).before_cursor()
   spec whole = before + entered + (old self).after_cursor()

@@ -5,3 +5,31 @@ must only panic explicitly
 pub type Label = List<Char> where it.size > 0 and every char in it { 'A' <= char <= 'Z' }
 
 pub fn label_of(word: [Char]) -> Label? { Label.of(word.map(char => char.upper_ascii())) }
+
+fn past_spaces(text: [Char], from: Int) -> Int {
+  require 0 <= from <= text.size
+
+  from + (text[from..].find_where(char => not char.is_space()) else text.size - from)
+}
+
+// Returns the size of the label that the text begins with, counting its whitespace and colon, or 0
+// if there's none.
+pub fn label_size(labels: Set<Label>, text: [Char]) -> Int {
+  word_end = text.find_where(char => char is not 'A'..='Z' | 'a'..='z') else return 0
+  next = past_spaces(text, word_end)
+  end = if text.get(next) == ':' { past_spaces(text, next + 1) } else { next }
+  is_label = end > word_end and labels.has(text[..word_end].map(char => char.upper_ascii()))
+  if is_label { end } else { 0 }
+}
+
+test "a label takes its whitespace and one colon with it" {
+  label =
+    each("REF", "ref", "rEf") + each(" ", ":", " : ", "\t:", ":  ", "\u{a0}", "\u{202f}:\u{a0}")
+  text = label + each("", "12", "-1", "REF: 1")
+  expect label_size(Set.of([Label("REF".char_list())]), text.char_list()) == label.char_count()
+}
+
+test "a label is a whole word at the very start" {
+  text = each("", "REF", "REF12", "REF-12", "RE 12", "REFS 12", "R EF 1", ": 1", "\u{a0}REF: 1")
+  expect label_size(Set.of([Label("REF".char_list())]), text.char_list()) == 0
+}

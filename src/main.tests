@@ -559,3 +559,84 @@ test "a label that isn't one word is reported with its line" with scenarios {
       == complaint(1, "a.field: line {line}: a label must be one word of the letters A to Z")
   })
 }
+
+test "a labeled number may still be refused, or fail a check" with scenarios {
+  field = "label IBAN\nmask AA99 9999 9999 999 when NO\ncheck iban\n"
+  script = """
+    paste IBAN: NO93 8601 1117 9470
+    paste IBAN FR14 2004
+    paste iban : no93 8601 1117 948
+    backspace
+    type 7
+    """
+  stdout = """
+    edit         display                cursor  value              mask  status
+    paste        "|"                    0       ""                 -     incomplete (refused: too long)
+    paste        "|"                    0       ""                 -     incomplete (refused: no mask starts this way)
+    paste        "NO93 8601 1117 948|"  18      "NO9386011117948"  1     fails check 1
+    backspace    "NO93 8601 1117 94|"   17      "NO938601111794"   1     incomplete
+    type 7       "NO93 8601 1117 947|"  18      "NO9386011117947"  1     complete
+
+    """
+  expect_replay(field, script, stdout)
+}
+
+test "a label changes nothing about a number's separators" with scenarios {
+  field = "label Branch\nlabel Account\nmask 99-99-99 9999999[9]\n"
+  script = "paste Branch 601-613\npaste BRANCH:60-16-13\npaste Account:\npaste account 31926819\n"
+  stdout = """
+    edit         display                 cursor  value             mask  status
+    paste        "|"                     0       ""                1     incomplete (refused: separator out of place)
+    paste        "60-16-13 |"            9       "601613"          1     incomplete
+    paste        "60-16-13 |"            9       "601613"          1     incomplete (no change)
+    paste        "60-16-13 31926819|"    17      "60161331926819"  1     complete
+
+    """
+  expect_replay(field, script, stdout)
+}
+
+test "only one label is left out, and only at the start of a paste" with scenarios {
+  field = "label IBAN\nmask AA99 9999 9999 9999 9999 99 when DE\ncheck iban\n"
+  script = """
+    paste IBANDE89
+    paste IBAN
+    paste Konto: DE89
+    paste IBAN: IBAN: DE89
+    paste IBAN:: DE89
+    paste DE89 IBAN: 3704
+    type IBAN:
+    paste IBAN: DE89 3704 0044 0532 0130 00
+    """
+  stdout = """
+    edit         display                         cursor  value                     mask  status
+    paste        "|"                             0       ""                        -     incomplete (refused: no mask starts this way)
+    paste        "|"                             0       ""                        -     incomplete (refused: no mask starts this way)
+    paste        "|"                             0       ""                        -     incomplete (refused: no mask starts this way)
+    paste        "|"                             0       ""                        -     incomplete (refused: no mask starts this way)
+    paste        "|"                             0       ""                        -     incomplete (refused: no mask starts this way)
+    paste        "|"                             0       ""                        -     incomplete (refused: doesn't fit the mask)
+    type I       "|"                             0       ""                        -     incomplete (refused: no mask starts this way)
+    type B       "|"                             0       ""                        -     incomplete (refused: no mask starts this way)
+    type A       "|"                             0       ""                        -     incomplete (refused: no mask starts this way)
+    type N       "|"                             0       ""                        -     incomplete (refused: no mask starts this way)
+    type :       "|"                             0       ""                        -     incomplete (refused: no mask starts this way)
+    paste        "DE89 3704 0044 0532 0130 00|"  27      "DE89370400440532013000"  1     complete
+
+    """
+  expect_replay(field, script, stdout)
+}
+
+test "a label is left out wherever the cursor is, even if colons are separators" with scenarios {
+  field = "label Ref\nmask 99:99:9\nlabel Reference\ncheck luhn\nlabel REF\n"
+  script = "paste Reference: 15\nleft 2\npaste Ref:2:34\ndelete\ntype 4\n"
+  stdout = """
+    edit         display     cursor  value    mask  status
+    paste        "15:|"      3       "15"     1     incomplete
+    left 2       "1|5:"      1       "15"     1     incomplete
+    paste        "12:34:|5"  6       "12345"  1     fails check 1
+    delete       "12:34:|"   6       "1234"   1     incomplete
+    type 4       "12:34:4|"  7       "12344"  1     complete
+
+    """
+  expect_replay(field, script, stdout)
+}
