@@ -36,6 +36,13 @@ pub spec fn all_storable(value: [Char]) -> Bool {
   every char in value { is_storable(char) }
 }
 
+// Returns the text without the whitespace at its ends.
+pub fn trim(text: [Char]) -> [Char] {
+  first = text.find_where(char => not char.is_space()) else return []
+  last = text.find_last_where(char => not char.is_space()) else return []
+  text[first..last + 1]
+}
+
 // Names a character as in "U+00A0".
 pub fn code_of(char: Char) -> Text { "U+{Int(char).hex(4).upper_ascii()}" }
 

@@ -112,8 +112,11 @@ pub fn Entry.type_key(edit self, key: Char) -> Outcome {
   :done
 }
 
+// A label is left out, unless it's part of a display that's being pasted back into the empty field.
 pub fn Entry.paste(edit self, text: [Char]) -> Outcome {
-  @paste_number(text[label_size(@field.labels, text)..])
+  size = label_size(@field.labels, text)
+  is_copy = size > 0 and @value.is_empty() and @field.displays(text)
+  @paste_number(if is_copy { text } else { text[size..] })
 }
 
 fn Entry.paste_number(edit self, text: [Char]) -> Outcome {
@@ -149,7 +152,7 @@ fn Entry.paste_number(edit self, text: [Char]) -> Outcome {
   // What went in reads as it was written: no separator has moved, or vanished.
   claim if result == :done { shows_separators(@view.layout.display, text, before.size) }
 
-  pasted = text.filter(char => not @field.skips(char)).map(char => char.upper_ascii())
+  pasted = @field.value_of(text)
   if pasted.is_empty() { return :skipped }
   caret = @caret()
   value = @value[..caret] + pasted + @value[caret..]

@@ -1,5 +1,5 @@
 // A field's masks, and the choice among them by a value's first characters.
-import ./characters { all_storable, bare, is_storable }
+import ./characters { all_storable, bare, is_storable, trim }
 import ./checks { Check }
 import ./labels { Label }
 import ./layout { Layout, Status, displayed, lay_out }
@@ -257,6 +257,21 @@ pub fn Field.skips(self, char: Char) -> Bool {
 
   // Each character of a paste is tested, so the work mustn't grow with the field.
   char.is_space() or @separators.has(char)
+}
+
+pub fn Field.value_of(self, text: [Char]) -> List<Char> {
+  claim result == @entered(text)
+
+  text.filter(char => not @skips(char)).map(char => char.upper_ascii())
+}
+
+// Returns true if the text is how the field displays a value that fits. A script can't paste the
+// spaces at a display's ends, so those may be missing.
+pub fn Field.displays(self, text: [Char]) -> Bool {
+  value = @value_of(text)
+  if @refusal(value) is not none { return false }
+  display = @view(value).layout.display
+  text == display or text == trim(display)
 }
 
 pub table Refusal     | message: Str {

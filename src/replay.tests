@@ -234,3 +234,26 @@ test "columns line up when a separator is wide, or takes several bytes" {
 
     """
 }
+
+test "a display that begins with a label can be pasted back" {
+  (mask, display, value, status) = each(
+    ("XXX XXX", "REF 123", "REF123", "complete"),
+    ("AAA 999", "REF 1", "REF1", "incomplete"),
+    ("AAA:999", "REF:", "REF", "incomplete"),
+    ("AAA : 999", "REF : ", "REF", "incomplete"),
+    ("[9] AAA 99", " REF 12", "REF12", "complete"),
+    ("AAA 99\ncheck luhn from 4", "REF 12", "REF12", "fails check 1"),
+  )
+  expect replayed("label Ref\nmask {mask}", "paste {each("", "Ref: ", "REF ")}{display}")
+    == ["paste \"{display}|\" {display.size} \"{value}\" 1 {status}"]
+}
+
+test "a label is left out of all but an exact display in the empty field" {
+  field_text = "label Ref\nmask XXX XXX"
+  text = each("Ref 12B", "REF 12b", "REF: 12B", "REF  12B", "REF 1 2B", "REF\u{a0}12B")
+  expect replayed(field_text, "paste {text}") == [`paste "12B |" 4 "12B" 1 incomplete`]
+  expect replayed(field_text, "type 9\npaste REF 1")[1] == `paste "91|" 2 "91" 1 incomplete`
+
+  // This is how a mismatch would be displayed.
+  expect replayed(field_text, "paste REF 1234") == [`paste "123 4|" 5 "1234" 1 incomplete`]
+}
