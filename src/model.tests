@@ -132,7 +132,7 @@ fn Rule.verdict(self, value: Str) -> Text {
   "complete"
 }
 
-pub data Model { rules: List<Rule>, value: Text = "", cursor: Int = 0 }
+pub data Model { rules: List<Rule>, labels: List<Text> = [], value: Text = "", cursor: Int = 0 }
 
 fn Model.rule_for(self, value: Str) -> Rule? {
   @rules.filter(rule => value.starts_with(rule.prefix)).sorted_by(rule => rule.prefix.size).last()
@@ -224,7 +224,28 @@ fn before_separators(text: Str) -> List<Text> {
   points
 }
 
-pub fn Model.paste(edit self, text: Str) -> Text {
+// Returns what follows the label that the text begins with, if it has one.
+pub fn after_label(labels: [Text], text: Str) -> Text? {
+  for label in labels {
+    rest = text.upper_ascii().strip_prefix(label.upper_ascii()) else continue
+    if rest.trim().strip_prefix(":") is some(number) { return number.trim() }
+    if rest.starts_with(" ") { return rest.trim() }
+  }
+
+  none
+}
+
+fn Model.number_part(self, text: Str) -> Text {
+  picture = @show(bare(text))
+  if @value == "" and picture.status != "mismatch" and picture.display.trim() == text {
+    return text
+  }
+
+  after_label(@labels, text) else text
+}
+
+pub fn Model.paste(edit self, copied: Str) -> Text {
+  text = @number_part(copied.trim())
   (before, after) = @halves()
   head = before + @entered(text)
   if head == before { return no_change }

@@ -11,6 +11,7 @@ table Pattern | text: Str {
   middle      | "X[X]--9[9[A]]"
   enclosed    | "-X[9]-"
   spaced      | "XX 99[/X]"
+  named       | "A : XX[:X]"
   dotted      | "(X)·X[·XX]"
   huge        | "XXXXXXXXXX XXXXXXXXXX XXXXXXXXXX[ XXXXXXXXXX]"
 }
@@ -27,9 +28,26 @@ table Symbol | text: Str {
   dash       | "-"
   slash      | "/"
   dot        | "·"
+  colon      | ":"
   space      | " "
   bracket    | "["
   stray      | "?"
+}
+
+// These may be labels. Most could also begin a value.
+table Name | text: Str {
+  a        | "a"
+  b        | "B"
+  ab       | "AB"
+  ref      | "Ref"
+}
+
+table Gap | text: Str {
+  missing | ""
+  space   | " "
+  colon   | ":"
+  wide    | " : "
+  doubled | ": :"
 }
 
 // The small moduli let many values pass, and so reach a mask's later checks.
@@ -69,7 +87,13 @@ fn Input.text(self) -> Text {
 
 type Press = backspace | delete | left | right
 type Move = home | end | cursor(Position)
-type Edit = keys(Input) | paste(Input) | press(Press, Count?) | move(Move)
+
+type Edit =
+  | keys(Input)
+  | paste(Input)
+  | named_paste(Name, Gap, Input?, in_capitals: Bool)
+  | press(Press, Count?)
+  | move(Move)
 
 // A script, and the rows that the model expects of it.
 type Session { model: Model, lines: List<Text> = [], rows: List<Text> = [] }
@@ -93,6 +117,12 @@ fn Session.press(edit self, press: Press, count: Int) {
   }
 }
 
+fn Session.paste(edit self, text: Str) {
+  @lines.push("paste {text}")
+  note = @model.paste(text)
+  @report("paste", note)
+}
+
 fn Session.apply(edit self, change: Edit) {
   match change {
     // A script has no way to write a space at either end of a text.
@@ -104,10 +134,10 @@ fn Session.apply(edit self, change: Edit) {
         @report("type " + "{key}".replace(" ", "space").replace("·", "U+00B7"), note)
       }
     }
-    :paste(input) => {
-      @lines.push("paste {input.text()}")
-      note = @model.paste(input.text())
-      @report("paste", note)
+    :paste(input) => @paste(input.text())
+    :named_paste(name, gap, input, in_capitals) => {
+      text = name.text + gap.text + (input?.text() else "")
+      @paste(if in_capitals { text.upper_ascii() } else { text })
     }
     :press(press, count) => {
       @lines.push(if count is some(times) { "{press.name} {times}" } else { press.name })
@@ -150,6 +180,10 @@ fn field_with(
   (lines.join("\n# A comment has no number.\n"), rules)
 }
 
+fn with_labels(field_text: Str, labels: [Text]) -> Text {
+  field_text + labels.map(label => "\nlabel {label}").join("")
+}
+
 // Returns the rows under the headings, without their padding.
 fn replayed(field_text: Str, script_text: Str) -> List<Text> {
   var rows = List<Text>()
@@ -161,15 +195,20 @@ fn replayed(field_text: Str, script_text: Str) -> List<Text> {
 }
 
 // Returns a field file, and the model's session in that field.
-fn modeled(masks: [Pattern?; 4], checks: [(Slot, CheckLine)], edits: [Edit]) -> (Text, Session) {
+fn modeled(
+  masks: [Pattern?; 4],
+  checks: [(Slot, CheckLine)],
+  edits: [Edit],
+  labels: [Text] = [],
+) -> (Text, Session) {
   (field_text, rules) = field_with(
     [("12 2A1", masks[2]), ("", masks[0]), ("1", masks[1]), ("AB", masks[3]), ("B", :long)],
     checks,
   )
-  var session = Session { model: Model { rules } }
+  var session = Session { model: Model { rules, labels } }
   _ = session.model.set("", "")
   for change in edits { session.apply(change) }
-  (field_text, session)
+  (with_labels(field_text, labels), session)
 }
 
 test "a replay prints what the model does" (masks: [Pattern?; 4], edits: [Edit; 40]) {
@@ -196,6 +235,23 @@ test "checks fail as the model says, and change nothing else in a replay" (
   expect rows.map(printed => as_if_passed(printed)) == replayed(plain_field, script_text)
 }
 
+test "labels are left out as the model says, and change no other paste" (
+  masks: [Pattern?; 4],
+  checks: [(Slot, CheckLine); 2],
+  names: [Name; 3],
+  edits: [Edit; 40],
+) {
+  labels = names.map(name => Text(name.text))
+  (labeled_field, session) = modeled(masks, checks, edits, labels)
+  expect replayed(labeled_field, session.lines.join("\n")) == session.rows
+
+  (plain_field, _) = modeled(masks, checks, [])
+  script_text = session.lines
+    .filter(line => model.after_label(labels, line.trim_prefix("paste ").trim()) is none)
+    .join("\n")
+  expect replayed(labeled_field, script_text) == replayed(plain_field, script_text)
+}
+
 test "a long paste goes in whole, or is refused whole" {
   size = each(34, 35, 64, 255, 256, 257)
   mask = "mask {"X".repeat(size)}"
@@ -214,8 +270,13 @@ test "a paste never becomes a different number" {
     == [`paste "|" 0 "" 1 incomplete (refused: separator out of place)`]
 }
 
-test "a printed display can be pasted back" (masks: [Pattern; 2], keys: [Character; 12]) {
-  (field_text, _) = field_with([("", masks[0]), ("1 AB", masks[1])])
+test "a printed display can be pasted back" (
+  masks: [Pattern; 2],
+  keys: [Character; 12],
+  names: [Name?; 3],
+) {
+  (plain_field, _) = field_with([("", masks[0]), ("1 AB", masks[1])])
+  field_text = with_labels(plain_field, names.filter_map(name => Text((try name).text)))
   for typed_row in replayed(field_text, "type {keys.map(key => key.text).join("")}") {
     display = typed_row.split('"').list()[1]
     if display == "|" { continue }  // A script has no way to paste nothing.
