@@ -1,4 +1,7 @@
 # A payee's account: an IBAN from one of these countries, or a sort code and an account number.
+label IBAN
+label Account
+
 mask AA99 9999 9999 9999 9999 99  when DE
 check iban
 

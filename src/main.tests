@@ -159,6 +159,19 @@ test "the example account field takes whole account numbers, and no more" with s
   })
 }
 
+test "the example account field takes a line that's copied from an invoice" with scenarios {
+  (label, account_number) = each(
+    ("IBAN: ", "DE89 3704 0044 0532 0130 00"),
+    ("iban\u{a0}: ", "NO93 8601 1117 947"),
+    ("Account ", "60-16-13 31926819"),
+  )
+  with_examples(() => {
+    outcome = run_command("replay examples/account.field -", input: "paste {label}{account_number}")
+    expect outcome.stdout.contains("\"{account_number}|\"")
+    expect outcome.stdout.ends_with("  complete\n")
+  })
+}
+
 test "the example account field notices a mistyped IBAN from each country" with scenarios {
   (mistyped, check_number) = each(
     ("DE89 3704 0044 0532 0130 01", 1),
