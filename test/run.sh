@@ -53,6 +53,18 @@ expect_quick_pastes
 { seq -f 'mask 9999 9999 9999 9999 when %.0f' 400000 409999; echo 'mask 9-9 when 5'; } > field
 expect_quick_pastes
 
+# A label, its whitespace and what follows may be of any length, and a field may have many labels.
+{
+  echo 'mask AAA 999'
+  seq -f 'label L%.0f' 100000 | tr 0-9 a-j
+  printf 'label Ref\nlabel '; repeat b 1000000
+} > field
+{ printf 'paste '; repeat B 1000000; repeat ' ' 4000000; printf :; repeat ' ' 4000000; echo xyz123; } |
+  expect_last_row 'paste "XYZ 123|" 7 "XYZ123" 1 complete'
+{ printf 'paste REF '; repeat 1234567890 1000000; } |
+  expect_last_row 'paste "|" 0 "" 1 incomplete (refused: too long)'
+yes 'paste Ref:' | head -n 100000 | expect_last_row 'paste "|" 0 "" 1 incomplete (no change)'
+
 # A free-form reference, with 2^139 ways to use its optional parts.
 echo "mask X$(repeat '[X]' 139)" > field
 full=$(repeat 7 140)
