@@ -15,6 +15,7 @@ fn past_spaces(text: [Char], from: Int) -> Int {
 // Returns the size of the label that the text begins with, counting its whitespace and colon, or 0
 // if there's none.
 pub fn label_size(labels: Set<Label>, text: [Char]) -> Int {
+  if labels.is_empty() { return 0 }
   word_end = text.find_where(char => char is not 'A'..='Z' | 'a'..='z') else return 0
   next = past_spaces(text, word_end)
   end = if text.get(next) == ':' { past_spaces(text, next + 1) } else { next }
