@@ -38,6 +38,14 @@ pub spec fn all_storable(value: [Char]) -> Bool {
 
 // Returns the text without the whitespace at its ends.
 pub fn trim(text: [Char]) -> [Char] {
+  claim result == trimmed(text)
+
+  first = text.find_where(char => not char.is_space()) else return []
+  last = text.find_last_where(char => not char.is_space()) else return []
+  text[first..last + 1]
+}
+
+pub spec fn trimmed(text: [Char]) -> [Char] {
   first = text.find_where(char => not char.is_space()) else return []
   last = text.find_last_where(char => not char.is_space()) else return []
   text[first..last + 1]

@@ -13,6 +13,12 @@ pub fn pastes_back(copied: Entry, take empty: Entry) -> Bool {
 
   display = copied.view.layout.display
   proof display_is_entered(copied)
+  prove copied.field.display_of(copied.value) == display
+  prove if copied.view.layout.status != :mismatch { empty.field.is_display(display) }
+  prove if copied.view.layout.status != :mismatch {
+    display[empty.number_start(display)..] == display
+  }
+
   outcome = empty.paste(display)
   outcome is not :refused(_) and empty.view.layout.display == display
 }

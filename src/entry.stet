@@ -113,17 +113,21 @@ pub fn Entry.type_key(edit self, key: Char) -> Outcome {
 }
 
 // A label is left out, unless it's part of a display that's being pasted back into the empty field.
-pub fn Entry.paste(edit self, text: [Char]) -> Outcome {
+pub fn Entry.number_start(self, text: [Char]) -> Int {
+  claim 0 <= result <= text.size
+  claim result
+    == if @value == [] and @field.is_display(text) { 0 } else { label_size(@field.labels, text) }
+
   size = label_size(@field.labels, text)
-  is_copy = size > 0 and @value.is_empty() and @field.displays(text)
-  @paste_number(if is_copy { text } else { text[size..] })
+  if size > 0 and @value.is_empty() and @field.displays(text) { 0 } else { size }
 }
 
-fn Entry.paste_number(edit self, text: [Char]) -> Outcome {
-  spec entered = (old @field).entered(text)
+pub fn Entry.paste(edit self, text: [Char]) -> Outcome {
+  spec number = text[(old self).number_start(text)..]
+  spec entered = (old @field).entered(number)
   spec before = (old self).before_cursor()
   spec whole = before + entered + (old self).after_cursor()
-  spec is_in_place = shows_separators((old @field).display_of(whole), text, before.size)
+  spec is_in_place = shows_separators((old @field).display_of(whole), number, before.size)
   claim (result == :done) == (entered.size > 0 and @field.fits(whole) and is_in_place)
   claim (result == :skipped) == (entered.size == 0)
 
@@ -144,23 +148,26 @@ fn Entry.paste_number(edit self, text: [Char]) -> Outcome {
     }
   }
 
-  // Whatever the field's separators are, no letter or digit of the text is left out.
+  // Whatever the field's separators are, no letter or digit of the number is left out.
   claim if result == :done {
-    @value.size == (old @value).size + text.count(char => is_storable(char.upper_ascii()))
+    @value.size == (old @value).size + number.count(char => is_storable(char.upper_ascii()))
   }
 
   // What went in reads as it was written: no separator has moved, or vanished.
-  claim if result == :done { shows_separators(@view.layout.display, text, before.size) }
+  claim if result == :done { shows_separators(@view.layout.display, number, before.size) }
 
-  pasted = @field.value_of(text)
+  rest = text[@number_start(text)..]
+  pasted = @field.value_of(rest)
   if pasted.is_empty() { return :skipped }
   caret = @caret()
   value = @value[..caret] + pasted + @value[caret..]
-  prove pasted == entered
+  prove rest == number and pasted == entered
   prove value == whole and caret == before.size
   if @field.refusal(value) is some(refusal) { return :refused(refusal) }
+  prove every char in rest { @field.is_filler(char) != is_storable(char.upper_ascii()) }
+  prove pasted.size == rest.count(char => is_storable(char.upper_ascii()))
   view = @field.view(value)
-  if moves_separator(view.layout.display, text, caret) { return :refused(:misplaced_separator) }
+  if moves_separator(view.layout.display, rest, caret) { return :refused(:misplaced_separator) }
   @set(value, view, caret + pasted.size)
   :done
 }

@@ -6,6 +6,20 @@ pub type Label = List<Char> where it.size > 0 and every char in it { 'A' <= char
 
 pub fn label_of(word: [Char]) -> Label? { Label.of(word.map(char => char.upper_ascii())) }
 
+// Between those positions there's only whitespace, and at most one colon.
+spec fn is_gap(text: [Char], from: Int, to: Int) -> Bool {
+  0 <= from < to <= text.size and every at in from..to {
+    text[at].is_space() or (text[at] == ':' and every earlier in from..at { text[earlier] != ':' })
+  }
+}
+
+// Up to `end`, the text is one of the labels, in any case, and then a gap.
+pub spec fn is_label_until(labels: Set<Label>, text: [Char], end: Int) -> Bool {
+  any word_end in 0..end {
+    is_gap(text, word_end, end) and labels.has(text[..word_end].map(char => char.upper_ascii()))
+  }
+}
+
 fn past_spaces(text: [Char], from: Int) -> Int {
   require 0 <= from <= text.size
 
@@ -15,6 +29,12 @@ fn past_spaces(text: [Char], from: Int) -> Int {
 // Returns the size of the label that the text begins with, counting its whitespace and colon, or 0
 // if there's none.
 pub fn label_size(labels: Set<Label>, text: [Char]) -> Int {
+  claim 0 <= result <= text.size
+  claim result == 0 or is_label_until(labels, text, result)
+  claim every end: Int {
+    if is_label_until(labels, text, end) { end <= result }
+  }
+
   if labels.is_empty() { return 0 }
   word_end = text.find_where(char => char is not 'A'..='Z' | 'a'..='z') else return 0
   next = past_spaces(text, word_end)

@@ -29,11 +29,12 @@ pub spec fn is_effect(action: Action, start: Entry, end: Entry) -> Bool {
   match action {
     :type_keys(keys) => has_sides(end, typed(start.field, before, after, keys.char_list()), after)
     :paste(text) => {
-      entered = start.field.entered(text.char_list())
+      number = text.char_list()[start.number_start(text.char_list())..]
+      entered = start.field.entered(number)
       whole = before + entered + after
       goes_in = entered.size > 0
         and start.field.fits(whole)
-        and shows_separators(start.field.display_of(whole), text.char_list(), before.size)
+        and shows_separators(start.field.display_of(whole), number, before.size)
       if goes_in { has_sides(end, before + entered, after) } else { end == start }
     }
     :backspace(presses) => has_sides(end, before[..max(before.size - presses, 0)], after)

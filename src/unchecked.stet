@@ -2,10 +2,13 @@
 // each edit or move keeps it so. The program never calls this: it's here to be proved.
 import ./entry { Entry }
 import ./field { Field, View }
+import ./labels { label_size }
 
-// The fields have the same masks, and the first has no checks.
+// The fields have the same masks and labels, and the first has no checks.
 spec fn only_adds_checks(plain: Field, checked: Field) -> Bool {
-  plain.choices == checked.choices and every number: Int { plain.checks_of(number).size == 0 }
+  plain.choices == checked.choices
+    and plain.labels == checked.labels
+    and every number: Int { plain.checks_of(number).size == 0 }
 }
 
 spec fn look_alike(plain: View, checked: View) -> Bool {
@@ -38,7 +41,13 @@ pub fn edit_both(edit plain: Entry, edit checked: Entry, change: Edit) -> Bool {
 
   match change {
     :type_key(key) => plain.type_key(key) == checked.type_key(key)
-    :paste(text) => plain.paste(text) == checked.paste(text)
+    :paste(text) => {
+      prove plain.field.entered(text) == checked.field.entered(text)
+      prove plain.field.displays(text) == checked.field.displays(text)
+      prove label_size(plain.field.labels, text) == label_size(checked.field.labels, text)
+      prove plain.number_start(text) == checked.number_start(text)
+      plain.paste(text) == checked.paste(text)
+    }
     :backspace => plain.backspace() == checked.backspace()
     :delete => plain.delete() == checked.delete()
     :move_to(position) => {
