@@ -1,41 +1,85 @@
 // What the user sees can be pasted back. The program never calls this: it's here to be proved.
-import ./characters { all_storable, bare, is_storable }
+import ./characters { all_storable, bare, is_storable, trim, trimmed }
 import ./entry { Entry }
 import ./field { Field }
 import ./grouping { shows_separators }
 import ./layout { displayed }
 import ./mask { Mask }
 
-// Copies an entry's display, and pastes it into the same field while that's empty.
-pub fn pastes_back(copied: Entry, take empty: Entry) -> Bool {
+// Copies an entry's display, with or without the spaces at its ends, and pastes it into the same
+// field while that's empty.
+pub fn pastes_back(copied: Entry, take empty: Entry, is_trimmed: Bool) -> Bool {
   proved require identical(empty.field, copied.field) and empty.value == []
   claim if copied.view.layout.status != :mismatch { result }
 
+  if copied.view.layout.status == :mismatch { return false }
   display = copied.view.layout.display
-  proof display_is_entered(copied)
+  text: [Char] = if is_trimmed { trim(display) } else { display }
   prove copied.field.display_of(copied.value) == display
-  prove if copied.view.layout.status != :mismatch { empty.field.is_display(display) }
-  prove if copied.view.layout.status != :mismatch {
-    display[empty.number_start(display)..] == display
+  prove empty.field.entered(text) == copied.value and shows_separators(display, text, 0) by {
+    display_is_entered(copied.field, copied.value)
+    trimming_changes_nothing(copied.field, display, display)
   }
 
-  outcome = empty.paste(display)
+  prove empty.field.is_display(text)
+  prove text[empty.number_start(text)..] == text
+  outcome = empty.paste(text)
   outcome is not :refused(_) and empty.view.layout.display == display
 }
 
-proof fn display_is_entered(entry: Entry) {
-  spec display = entry.view.layout.display
-  claim entry.field.entered(display) == entry.value
+pub proof fn display_is_entered(field: Field, value: [Char]) {
+  require all_storable(value)
+
+  spec display = field.display_of(value)
+  claim field.entered(display) == value
   claim shows_separators(display, display, 0)
 
-  prove every choice in entry.field.choices {
-    has_own_separators(choice.mask, displayed(choice.mask, entry.value, 0, 0))
+  prove every choice in field.choices {
+    has_own_separators(choice.mask, displayed(choice.mask, value, 0, 0))
+      and bare(displayed(choice.mask, value, 0, 0)) == value
   } by {
-    separators_are_own(choice.mask, entry.value, 0, 0)
+    separators_are_own(choice.mask, value, 0, 0)
   }
 
-  prove every char in display { is_storable(char) != entry.field.is_filler(char) }
+  prove bare(display) == value
+  prove every char in display { is_storable(char) != field.is_filler(char) }
   prove every char in display { is_storable(char.upper_ascii()) == is_storable(char) }
+}
+
+// A paste means the same without any whitespace and separators at its ends.
+pub proof fn ends_change_nothing(
+  field: Field,
+  display: [Char],
+  text: [Char],
+  from: Int,
+  to: Int,
+  start: Int,
+) {
+  require 0 <= from <= to <= text.size
+  require every char in text[..from] { field.is_filler(char) }
+  require every char in text[to..] { field.is_filler(char) }
+  claim field.entered(text[from..to]) == field.entered(text)
+  claim if shows_separators(display, text, start) {
+    shows_separators(display, text[from..to], start)
+  }
+
+  prove text == text[..from] + text[from..to] + text[to..]
+  prove every char in text[..from] { not is_storable(char.upper_ascii()) }
+  prove every at in 0..to - from {
+    text[from..to][..at].count(char => is_storable(char.upper_ascii()))
+      == text[..from + at].count(char => is_storable(char.upper_ascii()))
+  } by {
+    prove text[..from + at] == text[..from] + text[from..to][..at]
+  }
+}
+
+pub proof fn trimming_changes_nothing(field: Field, display: [Char], text: [Char]) {
+  claim field.entered(trimmed(text)) == field.entered(text)
+  claim if shows_separators(display, text, 0) { shows_separators(display, trimmed(text), 0) }
+
+  first = text.find_where(char => not char.is_space()) else 0
+  last = text.find_last_where(char => not char.is_space()) else -1
+  ends_change_nothing(field, display, text, first, last + 1, 0)
 }
 
 spec fn has_own_separators(mask: Mask, display: [Char]) -> Bool {
@@ -48,6 +92,7 @@ proof fn separators_are_own(mask: Mask, value: [Char], at: Int, placed: Int) {
   require 0 <= at, 0 <= placed <= value.size, all_storable(value)
   decreases mask.steps.size - at
   claim has_own_separators(mask, displayed(mask, value, at, placed))
+  claim bare(displayed(mask, value, at, placed)) == value[placed..]
 
   if at >= mask.steps.size { return }
   separators_are_own(mask, value, at + 1, placed)
