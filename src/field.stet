@@ -327,7 +327,7 @@ pub fn Field.has_room(self, head: [Char], size: Int) -> Bool {
   @choices.any(choice => choice.is_ahead_of(head) and size <= choice.mask.capacity())
 }
 
-proof fn fitting_value_is_held(field: Field, value: [Char]) {
+pub proof fn fitting_value_is_held(field: Field, value: [Char]) {
   claim if field.fits(value) { all_storable(value) and field.can_hold(value, value.size) }
 
   prove every choice in field.choices {

@@ -23,6 +23,14 @@ spec fn is_moved(start: Entry, end: Entry, position: Int) -> Bool {
     and end.cursor == max(0, min(position, start.view.layout.display.size))
 }
 
+pub spec fn goes_in(entry: Entry, number: [Char]) -> Bool {
+  entered = entry.field.entered(number)
+  whole = entry.before_cursor() + entered + entry.after_cursor()
+  entered.size > 0
+    and entry.field.fits(whole)
+    and shows_separators(entry.field.display_of(whole), number, entry.before_cursor().size)
+}
+
 pub spec fn is_effect(action: Action, start: Entry, end: Entry) -> Bool {
   before = start.before_cursor()
   after = start.after_cursor()
@@ -31,11 +39,7 @@ pub spec fn is_effect(action: Action, start: Entry, end: Entry) -> Bool {
     :paste(text) => {
       number = text.char_list()[start.number_start(text.char_list())..]
       entered = start.field.entered(number)
-      whole = before + entered + after
-      goes_in = entered.size > 0
-        and start.field.fits(whole)
-        and shows_separators(start.field.display_of(whole), number, before.size)
-      if goes_in { has_sides(end, before + entered, after) } else { end == start }
+      if goes_in(start, number) { has_sides(end, before + entered, after) } else { end == start }
     }
     :backspace(presses) => has_sides(end, before[..max(before.size - presses, 0)], after)
     :delete(presses) => has_sides(end, before, after[min(presses, after.size)..])
