@@ -4,6 +4,7 @@ import ./entry { Entry }
 import ./field { Field, fitting_value_is_held }
 import ./labels { is_label_until, label_size }
 import ./meaning { goes_in }
+import ./unchecked { Edit }
 
 // Pastes a number alone, and then with the label that's in front of it, which ends at `start`.
 pub fn label_never_refuses(entry: Entry, text: [Char], start: Int) -> Bool {
@@ -59,4 +60,76 @@ proof fn goes_in_without_gap(entry: Entry, number: [Char], size: Int) {
   prove every at in 0..size { entry.field.is_filler(number[at]) }
   display = entry.field.display_of(whole)
   ends_change_nothing(entry.field, display, number, size, number.size, entry.before_cursor().size)
+}
+
+spec fn differ_only_in_labels(plain: Field, labeled: Field) -> Bool {
+  plain.choices == labeled.choices
+    and every number: Int { plain.checks_of(number) == labeled.checks_of(number) }
+}
+
+spec fn are_alike(plain: Entry, labeled: Entry) -> Bool {
+  differ_only_in_labels(plain.field, labeled.field)
+    and plain.value == labeled.value
+    and plain.cursor == labeled.cursor
+    and plain.view == labeled.view
+}
+
+pub fn start_both(plain: Field, labeled: Field) -> (Entry, Entry) {
+  proved require differ_only_in_labels(plain, labeled)
+  claim are_alike(result.0, result.1)
+
+  (Entry(plain), Entry(labeled))
+}
+
+// Returns true if the edit had the same outcome in both.
+pub fn edit_both(edit plain: Entry, edit labeled: Entry, change: Edit) -> Bool {
+  proved require are_alike(plain, labeled) and plain.field.labels.is_empty()
+  proved require if change is :paste(text) {
+    every end: Int { not is_label_until(labeled.field.labels, text, end) }
+  }
+
+  claim result and are_alike(plain, labeled)
+
+  is_same = match change {
+    :type_key(key) => plain.type_key(key) == labeled.type_key(key)
+    :paste(text) => {
+      prove plain.number_start(text) == 0 and labeled.number_start(text) == 0
+      prove text[plain.number_start(text)..] == text and text[labeled.number_start(text)..] == text
+      prove plain.field.entered(text) == labeled.field.entered(text)
+      plain.paste(text) == labeled.paste(text)
+    }
+    :backspace => plain.backspace() == labeled.backspace()
+    :delete => plain.delete() == labeled.delete()
+    :move_to(position) => {
+      plain.move_to(position)
+      labeled.move_to(position)
+      true
+    }
+  }
+
+  prove is_same
+  prove plain.value == labeled.value
+  proof views_agree(plain, labeled)
+  prove plain.cursor == labeled.cursor
+    or (plain.before_cursor() == labeled.before_cursor()
+      and plain.is_past_separators()
+      and labeled.is_past_separators())
+  proof cursors_agree(plain, labeled)
+  is_same
+}
+
+proof fn views_agree(plain: Entry, labeled: Entry) {
+  require differ_only_in_labels(plain.field, labeled.field) and plain.value == labeled.value
+  claim plain.view == labeled.view
+
+  prove plain.view.mask_number == labeled.view.mask_number
+  prove plain.view.layout.display == labeled.view.layout.display
+  prove plain.view.layout.status == labeled.view.layout.status
+}
+
+proof fn cursors_agree(plain: Entry, labeled: Entry) {
+  require plain.view == labeled.view and plain.before_cursor() == labeled.before_cursor()
+  claim if plain.is_past_separators() and labeled.is_past_separators() {
+    plain.cursor == labeled.cursor
+  }
 }
