@@ -57,7 +57,6 @@ proof fn goes_in_without_gap(entry: Entry, number: [Char], size: Int) {
   whole = entry.before_cursor() + entry.field.entered(number) + entry.after_cursor()
   fitting_value_is_held(entry.field, whole)
   prove not entry.field.entered(number).has(':')
-  prove every at in 0..size { entry.field.is_filler(number[at]) }
   display = entry.field.display_of(whole)
   ends_change_nothing(entry.field, display, number, size, number.size, entry.before_cursor().size)
 }
