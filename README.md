@@ -37,7 +37,7 @@ mistake in a file, 2 for a wrong command line or an unreadable file, and 3 if th
 replay couldn't be written. If a pipe's reader stops early, as `head` does, it's 141.
 
 ## Fields
-A field file has a line for each mask and each check. Here and in scripts, a line that starts with `#`
+A field file has a line for each mask, check and label. Here and in scripts, a line that starts with `#`
 is a comment. Lines end with LF or CR LF, and any other line break inside one is a mistake.
 
     mask AA99 9999 9999[ 9999]
@@ -82,11 +82,32 @@ Some slips still pass:
 - **Several slips may cancel out,** and under a mask with several lengths, an unfinished number may
   pass by chance.
 
+## Labels
+A `label` line names a word that people copy along with a number, as in
+`IBAN: DE89 3704 0044 0532 0130 00`.
+
+    label IBAN
+    label Account
+
+A label is one word of the letters A to Z, and its case doesn't matter. Labels belong to the whole
+field, so their lines may stand anywhere, and naming one twice is harmless.
+
+A paste may begin with a label, followed by whitespace, or by one colon with any whitespace around it.
+All that is left out, and the rest is treated as if it had been pasted alone, wherever the cursor is.
+So it may still be refused or fail a check, and `IBAN:` alone is "no change". Only one label is left
+out, and there's none in `IBANDE89`, or in `IBAN` alone. Typing and `explain` ignore labels.
+
+**Avoid a label that a number could start with:**
+- **The number's own letters may be taken for it.** With `label Ref` and `mask XXX XXX`, pasting
+  `ref 123` enters just `123`.
+- **A display is always pasted back whole.** That field displays `REF123` as `REF 123`, so exactly that
+  text, pasted into the empty field, keeps its `REF`.
+
 ## Scripts
 | Line | What it does |
 |-|-|
 | `type TEXT` | presses each key in turn |
-| `paste TEXT` | inserts the text if the whole result fits the field and its separators stay in place, and otherwise nothing |
+| `paste TEXT` | inserts the text, without its label, if the whole result fits the field and its separators stay in place, and otherwise nothing |
 | `backspace`, `delete` | removes the entered character before or after the cursor, across separators |
 | `left`, `right` | moves over one displayed character |
 | `home`, `end`, `cursor N` | moves to the start, the end or position N |
@@ -138,12 +159,18 @@ For every field and every sequence of edits:
   if the mask changes.
 - A key is never refused if the value would fit the field with it, and one that's accepted at the end
   of the value never leaves a mismatch. One in the middle may.
+- If a paste begins with a label, just that label is left out, with all its whitespace and any one
+  colon, unless the paste is a display and the field is empty. Below, a paste's characters are those
+  that remain.
+- A number that would go in alone, with no label to leave out, also goes in with a label in front.
+- With and without the field's labels, each key, deletion and move, and each paste that doesn't begin
+  with one, has the same outcome, and leaves the same value, display, cursor, mask number and status.
 - Only whitespace and the separators in the field's own masks are skipped in a key or a paste.
 - A paste goes in with all its letters and digits, or changes nothing. Unless all of it is skipped,
   it goes in exactly when the result fits and is displayed with a separator at every point where one
   was pasted, whitespace aside. So it never leaves more characters than the mask has places.
 - If the display of an entry that isn't a mismatch is pasted into the empty field, it's never
-  refused, and gives the same display.
+  refused, and gives the same display, even if it begins with a label or lacks the spaces at its ends.
 - A refusal has the reason that NOTES.md gives for it.
 - The cursor stays inside the display. A move lands where it was sent, or at the nearer end, and an
   edit that changes the value leaves the cursor after any separators next to it.
@@ -157,8 +184,8 @@ For every script that's accepted:
 
 The proofs stop at the files on one side, and at the printed rows on the other. These are only tested:
 - Getting a file's text from the disk or from standard input.
-- Which texts are refused as masks, and which masks, prefixes, numbers and checks a field file gives.
-  That includes that its `check` lines leave its masks and their numbers alone.
+- Which texts are refused as masks, and which masks, prefixes, numbers, checks and labels a field file
+  gives. That includes that its `check` and `label` lines leave the rest of the field alone.
 - That every well-formed script is accepted.
 - All that's printed: `explain`, the rows of a replay, the messages and the exit codes.
 
