@@ -131,59 +131,74 @@ That rule has limits:
   `9[9][9].99`, pasting `0` after `1.25` shows `12.50`.
 
 ## What's proved
-For every mask that's accepted:
-- It's read as it's written. `A` takes A to Z, `9` takes 0 to 9 and `X` takes either, each `[` is
+These rules hold for every field and script that's accepted, and after any sequence of edits. The
+proofs stop at the files on one side and at the printed rows on the other, as "Only tested" says below.
+
+**Masks**
+- A mask is read as it's written. `A` takes A to Z, `9` takes 0 to 9 and `X` takes either, each `[` is
   paired with its own `]`, and every other symbol is a separator.
-- The length that "too long" is judged by is its number of places. No longer value suits the mask,
-  and one of that length fills it.
+- The longest value that a mask takes has one character for each of its places. "Too long" is judged
+  by that length.
 
-For every check, and every value of capitals and digits, however long:
-- The value passes exactly when the table of checks says so, and checking it never panics.
-- If it passes `iban` or `luhn`, changing one covered digit to another digit makes it fail that check.
-
-For every field and every sequence of edits:
+**The display and the cursor**
 - The display without its separators is exactly the stored value.
-- The display and the mask number are those of the mask with the longest matching prefix. Unless the
-  entry is a mismatch, the display follows that mask symbol for symbol, with no separator missing or
-  added. The value is shown bare if it chooses no mask, or is partway through a prefix and doesn't
-  suit the mask that it chooses so far.
-- An entry is complete exactly when it fills that mask and passes all that mask's checks. If it fills
-  the mask and isn't complete, its status names the first check that fails, with "so far" exactly
-  when the mask has a place for one more character that the check would cover.
-- With and without the field's checks, each key, paste, deletion and move has the same outcome, and
-  leaves the same value, display, cursor and mask number. It leaves the same status too, except that
-  complete may become a failed check.
-- An accepted key adds just its character at the cursor, and a refused one changes nothing.
-  Backspace and delete remove just the nearest entered character on their side, and report no change
-  exactly when there is none. Every other character keeps its order and its side of the cursor, even
-  if the mask changes.
-- A key is never refused if the value would fit the field with it, and one that's accepted at the end
-  of the value never leaves a mismatch. One in the middle may.
-- If a paste begins with a label, just that label is left out, with all its whitespace and any one
-  colon, unless the paste is a display and the field is empty. Below, a paste's characters are those
-  that remain.
-- A number that would go in alone, with no label to leave out, also goes in with a label in front.
-- With and without the field's labels, each key, deletion and move, and each paste that doesn't begin
-  with one, has the same outcome, and leaves the same value, display, cursor, mask number and status.
-- Only whitespace and the separators in the field's own masks are skipped in a key or a paste.
-- A paste goes in with all its letters and digits, or changes nothing. Unless all of it is skipped,
-  it goes in exactly when the result fits and is displayed with a separator at every point where one
-  was pasted, whitespace aside. So it never leaves more characters than the mask has places.
-- If the display of an entry that isn't a mismatch is pasted into the empty field, it's never
-  refused, and gives the same display, even if it begins with a label or lacks the spaces at its ends.
-- A refusal has the reason that NOTES.md gives for it.
+- The display and the mask number come from the mask with the longest matching prefix. Unless the
+  entry is a mismatch, the display follows that mask, with no separator missing or added.
+- The exception is a value that chooses no mask, or that's partway through a prefix and doesn't suit
+  the mask that it chooses so far. It's shown without separators.
 - The cursor stays inside the display. A move lands where it was sent, or at the nearer end, and an
   edit that changes the value leaves the cursor after any separators next to it.
 
-For every script that's accepted:
-- No line has a line break inside it. Each that isn't blank or a comment gives the one action that
-  its first word names, with its count or position.
-- The text on a `type` or `paste` line reaches the entry whole, apart from the whitespace around it.
-- Each action is performed once and in order, and does what the table above says for its whole text
-  or count. The first finds the field empty, and each of the others finds it as the last one left it.
+**Keys and deletions**
+- An accepted key adds just its character at the cursor, and a refused one changes nothing.
+- A key is never refused if the value would fit the field with it. One that's accepted at the end of
+  the value never leaves a mismatch, but one in the middle may.
+- Backspace and delete remove just the nearest entered character on their side. They report "no
+  change" exactly when there is none.
+- Every other character keeps its order and its side of the cursor, even if the mask changes.
 
-The proofs stop at the files on one side, and at the printed rows on the other. These are only tested:
-- Getting a file's text from the disk or from standard input.
+**Pastes,** once any label has been left out
+- A paste goes in with all its letters and digits, or changes nothing. It never leaves more characters
+  than the mask has places.
+- Only whitespace and the separators in the field's own masks are skipped, in a paste or as a key.
+- A paste that has anything else goes in exactly when the result fits the field, and the new display
+  has a separator wherever one was pasted. Pasted whitespace doesn't count as a separator.
+- A refused paste or key gets the right reason, by the rules in NOTES.md.
+
+**Labels**
+- If a paste begins with a label, just that label is left out, with its whitespace and any one colon.
+  The exception is a display that's pasted into the empty field.
+- Unless an entry is a mismatch, its display is never refused by the empty field, and gives the same
+  display again. That's so even if it begins with a label, or lacks the spaces at its ends.
+- A number that would go in alone is never refused because one label is put in front of it. That's
+  for a number that doesn't itself begin with a label.
+- Adding labels to a field changes nothing about a key, a deletion, a move, or a paste that doesn't
+  begin with one.
+
+**These rules don't promise that the value is the number you meant,** if a label could also be part of
+a value. The number's own letters may then be left out, even in the middle of an entry. Or the label
+may be stored: under a mask of `X`s in groups of four, `IBAN DE89 3704` is a display, and so keeps its
+`IBAN`.
+
+**Checks**
+- A value of any length passes a check exactly when the table of checks says so.
+- If it passes `iban` or `luhn`, changing one covered digit to another digit makes it fail that check.
+- An entry is complete exactly when it fills its mask and passes all that mask's checks.
+- If it fills its mask and isn't complete, its status names the first check that fails. That has "so
+  far" exactly when the mask has a place for one more character, which the check would cover.
+- Adding checks to a field changes nothing about a key, a paste, a deletion or a move, except that
+  complete may become a failed check.
+
+**Scripts**
+- Each line that isn't blank or a comment gives the one action that its first word names, with its
+  count or position. No line has a line break inside it.
+- The text on a `type` or `paste` line reaches the entry whole, apart from the whitespace around it.
+- Each action is performed once and in order, and does what the table of script lines says, for its
+  whole text or count. The first finds the field empty, and each of the others finds it as the last
+  one left it.
+
+### Only tested
+- Getting a file's text from the disk or from standard input, and which characters count as line breaks.
 - Which texts are refused as masks, and which masks, prefixes, numbers, checks and labels a field file
   gives. That includes that its `check` and `label` lines leave the rest of the field alone.
 - That every well-formed script is accepted.
@@ -193,7 +208,8 @@ The tests compare all small masks, their layouts, checks and whole rows of gener
 separate, plain model, and what `explain` says of generated fields with how they treat short values.
 They also run the files in examples/, and the two commands at the top of this page.
 
-The indexes that edits and layouts use are proved to be in range. Other indexes and sums, such as
+It isn't proved that the whole program never crashes. Verifying check digits is proved not to, and the
+indexes that change a value or lay it out are proved to be in range. Other indexes and sums, such as
 those in `explain`, are checked at run time.
 
 Nothing is proved about time or memory. An edit takes both in proportion to the mask's length times
