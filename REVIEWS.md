@@ -46,3 +46,44 @@ Each of these follows a ticket or a documented rule, so I don't count it as a bu
 6. **Two small things on the command line.** If a field is piped into `replay - /dev/stdin`, it replays
    an empty script and exits with 0, where `replay - -` is refused. And `--help` to a full disk exits
    with 101, which README.md doesn't list.
+
+## 2027-01-08, a second look at the same code
+**No bug found.**
+
+### What I tried
+- Every wrong, extra or missing key, and every swap of neighbors, in an IBAN from each of the example's
+  four countries: 5,954 slips. Pasted, none left a different number complete. For typing, see item 1.
+- `explain`'s "made of", and the alignment of a replay's columns, for 3,000 random masks, some with
+  wide separators.
+- 15,000 damaged field files and scripts. None crashed it, and each that was refused got one line of
+  message and no output. Also UTF-16, Latin-1, comments at a line's end, other tools' mask syntax, and
+  numbers such as `+2`, `1_0`, `0x2` and 2^64 + 1.
+- Input that comes a byte at a time from a pipe, a socket or a terminal, named and non-blocking pipes,
+  a writer or a reader that stalls for 70 s, output that fails partway, and odd file names.
+- 32,000 edits among 10,000 masks with checks (1.2 s), and `explain` of as many masks (0.9 s). Only
+  unrealistic sizes were slow: typing out a mask with 2,000 places, all but one optional, took 39 s,
+  and explaining a prefix of 20,000 characters took 21 s.
+
+### For the owner to decide
+The six points above still stand. These too follow a ticket or a documented rule. Worst first.
+
+1. **A typed IBAN can end as a complete sort code and account number.** In the example account field,
+   typing `BE68 5390 0754 7034` ends at `68-53-90 07547034`, `complete`. Only the rows for `B` and `E`
+   show a refusal. One slip in a supported country's code does it too: `MO93 8601 1117 947`, for `NO93`,
+   ends at `93-86-01 1117947`, `complete`. Of the typed slips above, 172 ended as a complete sort code
+   and account, and 6 as another IBAN that passes its check. README.md warns that a typo may choose
+   another mask, but not that the keys after a refused one may make another number. Should the example
+   have a mask for other countries' IBANs, or keep sort codes in a field of their own?
+2. **A check's `from` can miss digits when an earlier part is optional.** With `mask [99-]9999` and
+   `check luhn from 3`, meant for the last four digits, `11-5242` fails, but `5242` is `complete`.
+   And the good number `1230` "fails check 1 so far", though `11-1230` is complete. Positions count
+   the stored value, as the ticket says. Should README.md or `explain` warn of this?
+3. **A prefix that's written as it's displayed becomes two prefixes.** Take `mask 9999 9999 when 4000 12`,
+   meant for `400012`, and then `mask 9999 9999` with `check luhn`. Pasting `1234 5678` chooses the first
+   mask and is `complete`, where with `when 400012` it fails its check. `explain` does say "4000 or 12",
+   and NOTES.md says to leave a prefix's separators out. Should README.md say so too?
+4. **"Too long" can mislead.** The example account field says it of a pasted `BE68 5390 0754 7034`, and
+   of a good `DE89 3704 0044 0532 0130 00` with an invisible direction mark (U+200E or U+202A) in front,
+   since both are measured against the sort code's mask. Nothing wrong is stored, but people then type
+   the number, and the Belgian one meets item 1. Should such a paste be told that it "doesn't fit the
+   mask", and should invisible marks be skipped?
