@@ -187,6 +187,22 @@ test "the example account field notices a mistyped IBAN from each country" with 
   })
 }
 
+// Returns the rows under the headings, without their padding.
+fn example_rows(name: Str, script: Str) -> List<Text> {
+  outcome = run_command("replay examples/{name}.field -", input: script)
+  expect (outcome.exit_code, outcome.stderr) == (0, "")
+  outcome.stdout.lines()[1..].map(row => row.words().list().join(" "))
+}
+
+test "an IBAN from another country leaves the example account field empty" with scenarios {
+  iban = each("BE68 5390 0754 7034", "MO93 8601 1117 947")
+  refused = `"|" 0 "" - incomplete (refused: no mask starts this way)`
+  with_examples(() => {
+    expect example_rows("account", "type {iban}").last() == "type {iban.last_bytes(1)} {refused}"
+    expect example_rows("account", "paste {iban}") == ["paste {refused}"]
+  })
+}
+
 test "lines that end with a lone carriage return aren't run together" with scenarios {
   message = "standard input: line 1: lines must end with LF or CR LF, not U+000D"
   with_tool(() => {
