@@ -203,6 +203,25 @@ test "an IBAN from another country leaves the example account field empty" with 
   })
 }
 
+type Digit = Int where 0 <= it <= 9
+type Letter = Char where 'A' <= it <= 'Z'
+
+// Each key has a row, so this tries the shorter numbers too.
+test "under any other country's code, no digits make the example account field complete" (
+  first: Letter,
+  digits: [Digit; 22],
+) with scenarios {
+  number = digits.map(digit => "{digit}").join("")
+  script = "ABCDEFGHIJKLMNOPQRSTUVWXYZ".chars
+    .map(second => "{first}{second}")
+    .filter(code => code is not "DE" | "GB" | "IE" | "NO")
+    .map(code => "type {code}{number}\nbackspace 24\n")
+    .join("")
+  with_examples(() => {
+    expect example_rows("account", script).first_where(row => row.contains(" complete")) is none
+  })
+}
+
 test "lines that end with a lone carriage return aren't run together" with scenarios {
   message = "standard input: line 1: lines must end with LF or CR LF, not U+000D"
   with_tool(() => {
