@@ -53,6 +53,11 @@ The longest `when` prefix that the value starts with chooses the mask. One mask 
 and takes every other value. `explain` allows for that, as in "3 (but not 34 or 37)", and lists only
 the lengths at which an entry that chooses the mask can be complete.
 
+**The keys after a refused one still go in, and may make another number.** In a field that takes sort
+codes, typing the IBAN `BE68 5390 0754 7034` ends at `68-53-90 07547034`, `complete`, since only its
+letters are refused. So don't let one field take both. In examples/, account.field takes IBANs from
+four countries, and sort-code.field takes a sort code and an account number.
+
 ## Checks
 A `check` line verifies the check digits of the nearest mask above it. Each mask's checks are numbered
 from 1. **Passing them doesn't show that an account exists,** or whose it is.

@@ -1,4 +1,5 @@
-# A payee's account: an IBAN from one of these countries, or a sort code and an account number.
+# A payee's account: an IBAN from one of these countries. Every mask has a prefix, so that the digits
+# of another country's IBAN have nowhere to go. Sort codes have a field of their own.
 label IBAN
 label Account
 
@@ -12,5 +13,3 @@ check iban
 mask AA99 9999 9999 999           when NO
 check iban
 check weights 5 4 3 2 7 6 5 4 3 2 1 mod 11 from 5
-
-mask 99-99-99 9999999[9]

@@ -141,32 +141,33 @@ test "every example field can be explained, and every example script replayed" w
   )
 }
 
-test "the example account field takes whole account numbers, and no more" with scenarios {
-  (account_number, mask_number) = each(
-    ("DE89 3704 0044 0532 0130 00", 1),
-    ("GB29 NWBK 6016 1331 9268 19", 2),
-    ("IE29 AIBK 9311 5212 3456 78", 2),
-    ("NO93 8601 1117 947", 3),
-    ("60-16-13 31926819", 4),
+test "the example fields take whole account numbers, and no more" with scenarios {
+  (name, account_number, mask_number) = each(
+    ("account", "DE89 3704 0044 0532 0130 00", 1),
+    ("account", "GB29 NWBK 6016 1331 9268 19", 2),
+    ("account", "IE29 AIBK 9311 5212 3456 78", 2),
+    ("account", "NO93 8601 1117 947", 3),
+    ("sort-code", "60-16-13 31926819", 1),
   )
   value = account_number.replace(" ", "").replace("-", "")
   with_examples(() => {
     input = "paste {value}0\npaste {value}"
-    rows = run_command("replay examples/account.field -", input: input).stdout.lines()
+    rows = run_command("replay examples/{name}.field -", input: input).stdout.lines()
     expect rows[1].ends_with("(refused: too long)")
     expect rows[2].words().list().join(" ")
       == "paste \"{account_number}|\" {account_number.size} \"{value}\" {mask_number} complete"
   })
 }
 
-test "the example account field takes a line that's copied from an invoice" with scenarios {
-  (label, account_number) = each(
-    ("IBAN: ", "DE89 3704 0044 0532 0130 00"),
-    ("iban\u{a0}: ", "NO93 8601 1117 947"),
-    ("Account ", "60-16-13 31926819"),
+test "the example fields take a line that's copied from an invoice" with scenarios {
+  (name, label, account_number) = each(
+    ("account", "IBAN: ", "DE89 3704 0044 0532 0130 00"),
+    ("account", "iban\u{a0}: ", "NO93 8601 1117 947"),
+    ("account", "Account ", "GB29 NWBK 6016 1331 9268 19"),
+    ("sort-code", "Account ", "60-16-13 31926819"),
   )
   with_examples(() => {
-    outcome = run_command("replay examples/account.field -", input: "paste {label}{account_number}")
+    outcome = run_command("replay examples/{name}.field -", input: "paste {label}{account_number}")
     expect outcome.stdout.contains("\"{account_number}|\"")
     expect outcome.stdout.ends_with("  complete\n")
   })
