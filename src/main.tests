@@ -223,6 +223,15 @@ test "under any other country's code, no digits make the example account field c
   })
 }
 
+test "the example sort code field needs all eight digits of an account number" with scenarios {
+  with_examples(() => {
+    expect example_rows("sort-code", "paste 60-16-13 3192681\ntype 9") == [
+      `paste "60-16-13 3192681|" 16 "6016133192681" 1 incomplete`,
+      `type 9 "60-16-13 31926819|" 17 "60161331926819" 1 complete`,
+    ]
+  })
+}
+
 test "lines that end with a lone carriage return aren't run together" with scenarios {
   message = "standard input: line 1: lines must end with LF or CR LF, not U+000D"
   with_tool(() => {
