@@ -232,6 +232,20 @@ test "the example sort code field needs all eight digits of an account number" w
   })
 }
 
+// With two lengths, a number that's cut short may be complete. A payment reference names no
+// account, and has two on purpose.
+test "each mask of an example that takes accounts is complete at just one length" with scenarios {
+  with_examples(
+    () => for (name, _) in examples {
+      if not name.ends_with(".field") or name == "reference.field" { continue }
+      explanation = run_command("explain examples/{name}").stdout
+      sizes = explanation.lines().filter_map(line => line.strip_prefix("  complete at  "))
+      expect not sizes.is_empty()
+      for size in sizes { expect size.trim_suffix(" characters").to_int() is not none }
+    }
+  )
+}
+
 test "lines that end with a lone carriage return aren't run together" with scenarios {
   message = "standard input: line 1: lines must end with LF or CR LF, not U+000D"
   with_tool(() => {
