@@ -1,4 +1,4 @@
 # A payee's sort code and account number.
 label Account
 
-mask 99-99-99 9999999[9]
+mask 99-99-99 99999999
