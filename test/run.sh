@@ -16,6 +16,15 @@ echo 'mask AA99 9999 9999[ 9999]' > field
 "$PROGRAM" explain field > out
 grep -qF 'complete at  12 or 16 characters' out
 
+# One pipe can't hold both files, under either of its names.
+for names in '- /dev/stdin' '/dev/stdin -' '/dev/stdin /dev/stdin'; do
+  code=0
+  echo 'mask 99-99' | "$PROGRAM" replay $names > out 2> err || code=$?
+  [ "$code" -eq 2 ] || { echo "replay $names exited with $code"; exit 1; }
+  [ ! -s out ]
+  [ "$(cat err)" = 'masks: only one file can be standard input' ]
+done
+
 # A whole document on the clipboard.
 { printf 'type DE89\npaste '; repeat 1234567890 1000000; } |
   expect_last_row 'paste "DE89 |" 5 "DE89" 1 incomplete (refused: too long)'
