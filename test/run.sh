@@ -16,13 +16,21 @@ echo 'mask AA99 9999 9999[ 9999]' > field
 "$PROGRAM" explain field > out
 grep -qF 'complete at  12 or 16 characters' out
 
-# One pipe can't hold both files, under either of its names.
-for names in '- /dev/stdin' '/dev/stdin -' '/dev/stdin /dev/stdin'; do
-  code=0
-  echo 'mask 99-99' | "$PROGRAM" replay $names > out 2> err || code=$?
-  [ "$code" -eq 2 ] || { echo "replay $names exited with $code"; exit 1; }
-  [ ! -s out ]
-  [ "$(cat err)" = 'masks: only one file can be standard input' ]
+# However the files are named, the script is replayed, unless one pipe would have to hold both.
+echo 'paste DE89' > script
+for field_name in field - /dev/stdin; do
+  for script_name in script - /dev/stdin; do
+    piped=field expected='0 paste "DE89 |" 5 "DE89" 1 incomplete'
+    if [ "$field_name" = field ]; then
+      piped=script
+    elif [ "$script_name" != script ]; then
+      expected='2 masks: only one file can be standard input'
+    fi
+    code=0
+    cat "$piped" | "$PROGRAM" replay "$field_name" "$script_name" > out 2> err || code=$?
+    got="$code $(tail -n 1 out | tr -s ' ')$(cat err)"
+    [ "$got" = "$expected" ] || { echo "replay $field_name $script_name gave: $got"; exit 1; }
+  done
 done
 
 # A whole document on the clipboard.
