@@ -32,9 +32,13 @@ Build it with `stet build -o tmp/masks`.
 The `|` marks the cursor, whose position is the number of displayed characters before it. A
 *mismatch* means that an edit left characters that don't suit the mask. They are all kept and shown.
 
-Either file may be `-`, for standard input. The exit code is 0 even if edits were refused, 1 for a
-mistake in a file, 2 for a wrong command line or an unreadable file, and 3 if the explanation or the
-replay couldn't be written. If a pipe's reader stops early, as `head` does, it's 141.
+Either file may be `-` or `/dev/stdin`, for standard input, but a replay is refused if both are. That
+goes by those two names alone, so another name for standard input, such as `/dev/fd/0`, isn't noticed,
+and may leave the script empty.
+
+The exit code is 0 even if edits were refused, 1 for a mistake in a file, 2 for a wrong command line
+or an unreadable file, and 3 if the explanation or the replay couldn't be written. If a pipe's reader
+stops early, as `head` does, it's 141.
 
 ## Fields
 A field file has a line for each mask, check and label. Here and in scripts, a line that starts with `#`

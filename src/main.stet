@@ -29,6 +29,8 @@ fn invalid(file: cli.FileOrDash, message: Str) -> Failure {
   Failure { trouble: :invalid, message: "{name}: {message}" }
 }
 
+fn is_standard_input(file: cli.FileOrDash) -> Bool { file.text() is "-" | "/dev/stdin" }
+
 fn read_text(file: cli.FileOrDash) -> Text {
   bytes = io.reader_or_stdin(file.path()).read_all() catch e {
     fail Failure { trouble: :unreadable, message: "{e.unquoted()}" }
@@ -70,7 +72,7 @@ fn run(command: Command) {
       with_output(add => add(explain.describe(field)))
     }
     :replay(field_name, script_name) => {
-      if field_name.file() is none and script_name.file() is none {
+      if is_standard_input(field_name) and is_standard_input(script_name) {
         fail Failure { trouble: :unreadable, message: "only one file can be standard input" }
       }
 

@@ -91,7 +91,7 @@ test "a script that can't be used replays nothing" with scenarios {
     expect run_command("replay account -", input: "type 1\npaste")
       == complaint(1, "standard input: line 2: paste needs some text")
     expect run_command("replay account nothing") == complaint(2, "nothing: no such file or folder")
-    expect run_command("replay - -", input: account)
+    expect run_command("replay {each("-", "/dev/stdin")} {each("-", "/dev/stdin")}", input: account)
       == complaint(2, "only one file can be standard input")
   })
 }
