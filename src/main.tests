@@ -632,6 +632,20 @@ test "a label that isn't one word is reported with its line" with scenarios {
   })
 }
 
+test "the first label that an entry could start with is reported with its line" with scenarios {
+  (field, line, label) = each(
+    ("label IBAN\nmask XXXX XXXX XXXX XXXX XXXX XX[XX XX]\n", 1, "IBAN"),
+    ("label Ref\nmask XXX XXX\n", 1, "Ref"),
+    ("mask 99-99\nlabel Account\nlabel ref\nmask AAAA-99 when REFX\nlabel R\n", 3, "ref"),
+    ("mask [9]A-A\nlabel Id\nlabel ID\n", 2, "Id"),
+  )
+  with_tool(() => {
+    write_file("a.field", field)
+    expect run_command(each("explain a.field", "replay a.field -"), input: "type 1\n")
+      == complaint(1, "a.field: line {line}: an entry could start with the label \"{label}\"")
+  })
+}
+
 test "a labeled number may still be refused, or fail a check" with scenarios {
   field = "label IBAN\nmask AA99 9999 9999 999 when NO\ncheck iban\n"
   script = """
