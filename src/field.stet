@@ -29,6 +29,8 @@ pub type Field {
   claim every char: Char {
     @separators.has(char) == any choice in @choices { choice.mask.has_separator(char) }
   }
+  // A label can't be taken for the start of a number, or a number's start for a label.
+  claim every label in @labels { not @fits(label) }
 
 pub type InvalidPrefix = already_used(Text) | does_not_fit(Text)
 

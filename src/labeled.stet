@@ -1,10 +1,20 @@
 // What labels may change. The program never calls this: it's here to be proved.
 import ./copying { display_is_entered, ends_change_nothing, trimming_changes_nothing }
 import ./entry { Entry }
-import ./field { Field, fitting_value_is_held }
-import ./labels { is_label_until, label_size }
+import ./field { Field, beginning_has_room, fitting_value_is_held }
+import ./labels { Label, is_label_until, label_size }
 import ./meaning { goes_in }
 import ./unchecked { Edit }
+
+pub proof fn no_entry_begins_with_label(entry: Entry, label: Label) {
+  require entry.field.labels.has(label) and entry.view.layout.status != :mismatch
+  claim not entry.value.starts_with(label)
+
+  if entry.value.starts_with(label) {
+    prove entry.value == label + entry.value[label.size..]
+    beginning_has_room(entry.field, label, entry.value[label.size..])
+  }
+}
 
 // Pastes a number alone, and then with the label that's in front of it, which ends at `start`.
 pub fn label_never_refuses(entry: Entry, text: [Char], start: Int) -> Bool {
