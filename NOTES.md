@@ -1,10 +1,7 @@
 # Notes
 
 ## Open questions
-- Should a display that begins with a label be pasted back whole? With `label Ref` and
-  `mask XXX XXX`, `REF 123` is both a display and a labeled number. The ticket for labels would leave
-  `REF` out, which breaks rule 8, and it doesn't name that rule. So rule 8 wins, on just those pastes:
-  see the first line on labels below. The price is that someone who meant `123` gets `REF 123`.
+None.
 
 ## Rules that must always hold
 A label that's left out of a paste only names the number, so rules 1, 4 and 7 are about the rest.
@@ -27,7 +24,9 @@ A label that's left out of a paste only names the number, so rules 1, 4 and 7 ar
     fail that check.
 11. A number that would go in when pasted alone is never refused because I copied one of the field's
     labels in front of it.
-12. Adding labels to a field changes nothing in a replay in which no paste begins with one of them.
+12. Adding labels to a field changes nothing in a replay in which no paste begins with one of them,
+    so long as the field is still accepted.
+13. In a field that's accepted, no entry that isn't a mismatch begins with one of its labels.
 
 ## Other rules
 - A key is accepted if the characters up to it suit a mask that they choose, or are on the way to
@@ -42,9 +41,6 @@ A label that's left out of a paste only names the number, so rules 1, 4 and 7 ar
   key, that's about the characters up to it, and if those fit, the reason is "too long".
 - A paste is refused as "separator out of place" only if its value fits, so the other reasons come
   first. One that has only separators and whitespace is "no change", wherever the cursor is.
-- A label stays in a paste only if the field is empty and the whole paste is the display of an entry
-  that isn't a mismatch. It has to match exactly, capitals and spacing too, though it may lack the
-  spaces at the display's ends, which a script can't paste.
 - A label starts at a paste's very first character, so there's none after a leading no-break space,
   which a script doesn't trim. The whitespace after a label may be of any kind.
 - A colon after a label goes with the label, even if it's one of the field's separators.

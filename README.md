@@ -106,11 +106,15 @@ All that is left out, and the rest is treated as if it had been pasted alone, wh
 So it may still be refused or fail a check, and `IBAN:` alone is "no change". Only one label is left
 out, and there's none in `IBANDE89`, or in `IBAN` alone. Typing and `explain` ignore labels.
 
-**Avoid a label that a number could start with:**
-- **The number's own letters may be taken for it.** With `label Ref` and `mask XXX XXX`, pasting
-  `ref 123` enters just `123`.
-- **A display is always pasted back whole.** That field displays `REF123` as `REF 123`, so exactly that
-  text, pasted into the empty field, keeps its `REF`.
+**A label that an entry could start with is a mistake in the file,** since a paste can't say which is
+meant. That's any label whose letters, pasted alone into the empty field, would go in, even as part of
+a prefix. So `label Ref` is refused with `mask XXX XXX`, and with `mask AAAA-99 when REFX`. It's judged
+against all the masks, above or below it, and the first such label is reported if the file has no
+other mistake.
+
+**A label that could only stand later in a value is allowed, and is left out there too.** With
+`label ID` and `mask 99 XX XX[XX]`, typing `71` and pasting `ID 3456` stores `713456`, though pasting
+`71 ID 3456` stores `71ID3456`.
 
 ## Scripts
 | Line | What it does |

@@ -47,6 +47,7 @@ pub fn Field.new() -> Field {
 }
 
 pub fn Field.add(edit self, take choice: Choice) {
+  proved require @labels.is_empty()  // A label is judged against all the masks, so they come first.
   claim succeeds
     == (begins(choice.mask, choice.prefix, 0, 0)
       and every other in old @choices { other.prefix != choice.prefix })
@@ -76,7 +77,15 @@ pub fn Field.add_check(edit self, mask_number: Int, take check: Check) {
   @checks.get_or_insert(mask_number, []).push(check)
 }
 
-pub fn Field.add_label(edit self, take label: Label) { @labels.add(label) }
+pub data AmbiguousLabel {}
+
+// Refuses a label that an entry could start with, since a paste can't say which is meant.
+pub fn Field.add_label(edit self, take label: Label) {
+  claim succeeds == not (old self).fits(old label)
+
+  if @refusal(label) is none { fail AmbiguousLabel {} }
+  @labels.add(label)
+}
 
 fn Choice.suits(self, value: [Char]) -> Bool {
   claim result == begins(@mask, value, 0, 0)

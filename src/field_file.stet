@@ -2,7 +2,7 @@
 // any number of `check METHOD [from N] [to N]`. A `label WORD` may stand anywhere.
 import ./checks { Check, Method, Modulus, Weight }
 import ./field { Choice, Field }
-import ./labels { label_of }
+import ./labels { Label, label_of }
 import ./lines { Line }
 import ./mask { Mask }
 
@@ -67,14 +67,19 @@ fn add_check(edit field: Field, line: Line) {
   field.add_check(above.mask_number, Check { method, from, to })
 }
 
-fn add_label(edit field: Field, line: Line) {
-  label = label_of(line.rest.char_list())
+fn label_on(line: Line) -> Label {
+  label_of(line.rest.char_list())
     else fail line.invalid("a label must be one word of the letters A to Z")
-  field.add_label(label)
+}
+
+fn add_label(edit field: Field, line: Line, take label: Label) {
+  field.add_label(label) catch _ {
+    fail line.invalid("an entry could start with the label \"{line.rest}\"")
+  }
 }
 
 pub fn parse(text: Str) -> Field {
-  var field = Field.new(), mask_number = 0
+  var field = Field.new(), mask_number = 0, labels = List<(Line, Label)>()
   for line in lines.read(text) {
     match line.keyword {
       "mask" => {
@@ -82,11 +87,14 @@ pub fn parse(text: Str) -> Field {
         add_mask(edit field, line, mask_number)
       }
       "check" => add_check(edit field, line)
-      "label" => add_label(edit field, line)
+      "label" => labels.push((line, label_on(line)))
       else => fail line.invalid(`expected a line that starts with "mask", "check" or "label"`)
     }
   }
 
   if field.choices.is_empty() { fail NoMasks {} }
+
+  // Labels are judged last, against all the masks, and only if there's no other mistake.
+  for (line, label) in take labels { add_label(edit field, line, label) }
   field
 }

@@ -168,3 +168,13 @@ test "a label is one word of the letters A to Z" {
 }
 
 expect parse("label IBAN\n") fails NoMasks {}
+
+test "any other mistake comes before a label that an entry could start with" {
+  other = each("check luhn to 7", "mask 99", "label Ref:", "lable Ref", "# a\u{2028}b")
+  expect mistake_in("label Ref\nmask XXX XXX\n{other}")?.number == 3
+}
+
+test "a label is allowed if its letters wouldn't go in alone" {
+  masks = each("XX", "AA9", "9XXX", "AAAA when REX", "AAA when RA\nmask 9", "XXX\nmask AA9 when RE")
+  expect mistake_in("label Ref\nmask {masks}") is none
+}

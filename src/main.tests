@@ -646,6 +646,26 @@ test "the first label that an entry could start with is reported with its line" 
   })
 }
 
+test "a label that could only stand later in a value is allowed, and left out" with scenarios {
+  field = "label ID\nlabel Invoice\nmask AAA 999 when INV\nmask 99 XX XX[XX]\n"
+  script = "paste Invoice INV 123\nbackspace 6\ntype 71\npaste ID 3456\n"
+  stdout = """
+    edit         display          cursor  value       mask  status
+    paste        "INV 123|"       7       "INV123"    1     complete
+    backspace    "INV 12|"        6       "INV12"     1     incomplete
+    backspace    "INV 1|"         5       "INV1"      1     incomplete
+    backspace    "INV |"          4       "INV"       1     incomplete
+    backspace    "IN|"            2       "IN"        -     incomplete
+    backspace    "I|"             1       "I"         -     incomplete
+    backspace    "|"              0       ""          2     incomplete
+    type 7       "7|"             1       "7"         2     incomplete
+    type 1       "71 |"           3       "71"        2     incomplete
+    paste        "71 34 56|"      8       "713456"    2     complete
+
+    """
+  expect_replay(field, script, stdout)
+}
+
 test "a labeled number may still be refused, or fail a check" with scenarios {
   field = "label IBAN\nmask AA99 9999 9999 999 when NO\ncheck iban\n"
   script = """

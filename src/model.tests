@@ -256,6 +256,12 @@ pub fn Model.paste(edit self, copied: Str) -> Text {
   if pasted.all(point => shown.has(point)) { @set(head, after) } else { out_of_place }
 }
 
+// A label is a mistake if its letters would go into the empty field.
+pub fn allows_label(rules: [Rule], label: Str) -> Bool {
+  var empty = Model { rules }
+  empty.paste(label) != ""
+}
+
 pub fn Model.backspace(edit self) -> Text {
   (before, after) = @halves()
   if before == "" { no_change } else { @set(before[..before.size - 1], after) }

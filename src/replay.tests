@@ -1,4 +1,5 @@
 import ./field_file
+import ./lines { InvalidLine }
 import ./model { Model, Rule }
 import ./script
 
@@ -34,10 +35,11 @@ table Symbol | text: Str {
   stray      | "?"
 }
 
-// These may be labels. Most could also begin a value.
+// These may be labels. Most could also stand in a value, and many fields refuse them.
 table Name | text: Str {
   a        | "a"
   b        | "B"
+  aa       | "aA"
   ab       | "AB"
   ref      | "Ref"
 }
@@ -180,6 +182,10 @@ fn field_with(
   (lines.join("\n# A comment has no number.\n"), rules)
 }
 
+fn allowed_labels(rules: [Rule], names: [Name]) -> List<Text> {
+  names.map(name => Text(name.text)).filter(label => model.allows_label(rules, label))
+}
+
 fn with_labels(field_text: Str, labels: [Text]) -> Text {
   field_text + labels.map(label => "\nlabel {label}").join("")
 }
@@ -194,17 +200,19 @@ fn replayed(field_text: Str, script_text: Str) -> List<Text> {
   rows[1..]
 }
 
-// Returns a field file, and the model's session in that field.
+// Returns a field file, without the labels that it would be refused for, and the model's session in
+// that field.
 fn modeled(
   masks: [Pattern?; 4],
   checks: [(Slot, CheckLine)],
   edits: [Edit],
-  labels: [Text] = [],
+  names: [Name] = [],
 ) -> (Text, Session) {
   (field_text, rules) = field_with(
     [("12 2A1", masks[2]), ("", masks[0]), ("1", masks[1]), ("AB", masks[3]), ("B", :long)],
     checks,
   )
+  labels = allowed_labels(rules, names)
   var session = Session { model: Model { rules, labels } }
   _ = session.model.set("", "")
   for change in edits { session.apply(change) }
@@ -241,8 +249,8 @@ test "labels are left out as the model says, and change no other paste" (
   names: [Name; 3],
   edits: [Edit; 40],
 ) {
-  labels = names.map(name => Text(name.text))
-  (labeled_field, session) = modeled(masks, checks, edits, labels)
+  (labeled_field, session) = modeled(masks, checks, edits, names)
+  labels = session.model.labels
   expect replayed(labeled_field, session.lines.join("\n")) == session.rows
 
   (plain_field, _) = modeled(masks, checks, [])
@@ -250,6 +258,23 @@ test "labels are left out as the model says, and change no other paste" (
     .filter(line => model.after_label(labels, line.trim_prefix("paste ").trim()) is none)
     .join("\n")
   expect replayed(labeled_field, script_text) == replayed(plain_field, script_text)
+}
+
+test "a field is refused for the first label that the model doesn't allow" (
+  masks: [Pattern?; 4],
+  above: Name,
+  below: [Name; 2],
+) {
+  (plain_field, session) = modeled(masks, [], [])
+  text = with_labels("label {above.text}\n{plain_field}", below.map(name => Text(name.text)))
+  mistake = text.lines().find_where(line => {
+    line.strip_prefix("label ") is some(label)
+      and not model.allows_label(session.model.rules, label)
+  })
+
+  var found: Int? = none
+  _ = field_file.parse(text) catch InvalidLine(invalid) { found = invalid.number - 1 }
+  expect found == mistake
 }
 
 test "a long paste goes in whole, or is refused whole" {
@@ -275,8 +300,8 @@ test "a printed display can be pasted back" (
   keys: [Character; 12],
   names: [Name?; 3],
 ) {
-  (plain_field, _) = field_with([("", masks[0]), ("1 AB", masks[1])])
-  field_text = with_labels(plain_field, names.filter_map(name => Text((try name).text)))
+  (plain_field, rules) = field_with([("", masks[0]), ("1 AB", masks[1])])
+  field_text = with_labels(plain_field, allowed_labels(rules, names.filter_map(name => name)))
   for typed_row in replayed(field_text, "type {keys.map(key => key.text).join("")}") {
     display = typed_row.split('"').list()[1]
     if display == "|" { continue }  // A script has no way to paste nothing.
@@ -296,25 +321,16 @@ test "columns line up when a separator is wide, or takes several bytes" {
     """
 }
 
-test "a display that begins with a label can be pasted back" {
-  (mask, display, value, status) = each(
-    ("XXX XXX", "REF 123", "REF123", "complete"),
-    ("AAA 999", "REF 1", "REF1", "incomplete"),
-    ("AAA:999", "REF:", "REF", "incomplete"),
-    ("AAA : 999", "REF : ", "REF", "incomplete"),
-    ("[9] AAA 99", " REF 12", "REF12", "complete"),
-    ("AAA 99\ncheck luhn from 4", "REF 12", "REF12", "fails check 1"),
-  )
-  expect replayed("label Ref\nmask {mask}", "paste {each("", "Ref: ", "REF ")}{display}")
-    == ["paste \"{display}|\" {display.size} \"{value}\" 1 {status}"]
+test "a field is refused if a display could begin with its label" {
+  mask =
+    each("XXX XXX", "AAA 999", "AAA:999", "AAA : 999", "[9] AAA 99", "AAA 99\ncheck luhn from 4")
+  expect field_file.parse("label Ref\nmask {mask}") fails InvalidLine { number: 1, .. }
 }
 
-test "a label is left out of all but an exact display in the empty field" {
-  field_text = "label Ref\nmask XXX XXX"
-  text = each("Ref 12B", "REF 12b", "REF: 12B", "REF  12B", "REF 1 2B", "REF\u{a0}12B")
+test "a label is left out even where it could be part of the value" {
+  field_text = "label Ref\nmask 9XX XXX"
+  text = each("REF 12B", "Ref 12B", "REF 12b", "REF: 12B", "REF  12B", "REF 1 2B", "REF\u{a0}12B")
   expect replayed(field_text, "paste {text}") == [`paste "12B |" 4 "12B" 1 incomplete`]
   expect replayed(field_text, "type 9\npaste REF 1")[1] == `paste "91|" 2 "91" 1 incomplete`
-
-  // This is how a mismatch would be displayed.
   expect replayed(field_text, "paste REF 1234") == [`paste "123 4|" 5 "1234" 1 incomplete`]
 }

@@ -73,14 +73,22 @@ expect_quick_pastes
 # A label, its whitespace and what follows may be of any length, and a field may have many labels.
 {
   echo 'mask AAA 999'
-  seq -f 'label L%.0f' 100000 | tr 0-9 a-j
-  printf 'label Ref\nlabel '; repeat b 1000000
+  seq -f 'label Lab%.0f' 100000 | tr 0-9 a-j
+  printf 'label Reference\nlabel '; repeat b 1000000
 } > field
 { printf 'paste '; repeat B 1000000; repeat ' ' 4000000; printf :; repeat ' ' 4000000; echo xyz123; } |
   expect_last_row 'paste "XYZ 123|" 7 "XYZ123" 1 complete'
-{ printf 'paste REF '; repeat 1234567890 1000000; } |
+{ printf 'paste REFERENCE '; repeat 1234567890 1000000; } |
   expect_last_row 'paste "|" 0 "" 1 incomplete (refused: too long)'
-yes 'paste Ref:' | head -n 100000 | expect_last_row 'paste "|" 0 "" 1 incomplete (no change)'
+yes 'paste Reference:' | head -n 100000 | expect_last_row 'paste "|" 0 "" 1 incomplete (no change)'
+
+# The last of them is judged too.
+printf '\nlabel Ref\n' >> field
+code=0
+timeout 30 "$PROGRAM" explain field > out 2> err || code=$?
+[ "$code" -eq 1 ]
+[ ! -s out ]
+grep -qF 'line 100004: an entry could start with the label "Ref"' err
 
 # A free-form reference, with 2^139 ways to use its optional parts.
 echo "mask X$(repeat '[X]' 139)" > field
