@@ -179,19 +179,17 @@ proofs stop at the files on one side and at the printed rows on the other, as "O
 - A refused paste or key gets the right reason, by the rules in NOTES.md.
 
 **Labels**
+- No entry begins with one of its field's labels, unless it's a mismatch.
 - If a paste begins with a label, just that label is left out, with its whitespace and any one colon.
-  The exception is a display that's pasted into the empty field.
 - Unless an entry is a mismatch, its display is never refused by the empty field, and gives the same
-  display again. That's so even if it begins with a label, or lacks the spaces at its ends.
+  display again. That's so even if it lacks the spaces at its ends.
 - A number that would go in alone is never refused because one label is put in front of it. That's
   for a number that doesn't itself begin with a label.
 - Adding labels to a field changes nothing about a key, a deletion, a move, or a paste that doesn't
   begin with one.
 
-**These rules don't promise that the value is the number you meant,** if a label could also be part of
-a value. The number's own letters may then be left out, even in the middle of an entry. Or the label
-may be stored: under a mask of `X`s in groups of four, `IBAN DE89 3704` is a display, and so keeps its
-`IBAN`.
+**These rules don't promise that the value is the number you meant,** if a label could stand later in a
+value. The number's own letters may then be left out of a paste in the middle of an entry.
 
 **Checks**
 - A value of any length passes a check exactly when the table of checks says so.

@@ -1,8 +1,9 @@
 // What the user sees can be pasted back. The program never calls this: it's here to be proved.
 import ./characters { all_storable, bare, is_storable, trim, trimmed }
 import ./entry { Entry }
-import ./field { Field }
+import ./field { Field, beginning_has_room }
 import ./grouping { shows_separators }
+import ./labels { is_label_until, label_size }
 import ./layout { displayed }
 import ./mask { Mask }
 
@@ -21,13 +22,30 @@ pub fn pastes_back(copied: Entry, take empty: Entry, is_trimmed: Bool) -> Bool {
     trimming_changes_nothing(copied.field, display, display)
   }
 
-  prove empty.field.is_display(text)
-  prove text[empty.number_start(text)..] == text
+  proof number_has_no_label(empty.field, text)
+  prove text[label_size(empty.field.labels, text)..] == text
   outcome = empty.paste(text)
   outcome is not :refused(_) and empty.view.layout.display == display
 }
 
-pub proof fn display_is_entered(field: Field, value: [Char]) {
+proof fn number_has_no_label(field: Field, text: [Char]) {
+  require field.fits(field.entered(text))
+  claim every end: Int { not is_label_until(field.labels, text, end) }
+
+  prove every size in 0..=text.size {
+    not field.labels.has(text[..size].map(char => char.upper_ascii()))
+  } by {
+    word = text[..size].map(char => char.upper_ascii())
+    if field.labels.has(word) {
+      prove every char in text[..size] { not field.is_filler(char) }
+      prove text == text[..size] + text[size..]
+      prove field.entered(text) == word + field.entered(text[size..])
+      beginning_has_room(field, word, field.entered(text[size..]))
+    }
+  }
+}
+
+proof fn display_is_entered(field: Field, value: [Char]) {
   require all_storable(value)
 
   spec display = field.display_of(value)
@@ -73,7 +91,7 @@ pub proof fn ends_change_nothing(
   }
 }
 
-pub proof fn trimming_changes_nothing(field: Field, display: [Char], text: [Char]) {
+proof fn trimming_changes_nothing(field: Field, display: [Char], text: [Char]) {
   claim field.entered(trimmed(text)) == field.entered(text)
   claim if shows_separators(display, text, 0) { shows_separators(display, trimmed(text), 0) }
 

@@ -112,18 +112,8 @@ pub fn Entry.type_key(edit self, key: Char) -> Outcome {
   :done
 }
 
-// A label is left out, unless it's part of a display that's being pasted back into the empty field.
-pub fn Entry.number_start(self, text: [Char]) -> Int {
-  claim 0 <= result <= text.size
-  claim result
-    == if @value == [] and @field.is_display(text) { 0 } else { label_size(@field.labels, text) }
-
-  size = label_size(@field.labels, text)
-  if size > 0 and @value.is_empty() and @field.displays(text) { 0 } else { size }
-}
-
 pub fn Entry.paste(edit self, text: [Char]) -> Outcome {
-  spec number = text[(old self).number_start(text)..]
+  spec number = text[label_size((old @field).labels, text)..]
   spec entered = (old @field).entered(number)
   spec before = (old self).before_cursor()
   spec whole = before + entered + (old self).after_cursor()
@@ -156,7 +146,7 @@ pub fn Entry.paste(edit self, text: [Char]) -> Outcome {
   // What went in reads as it was written: no separator has moved, or vanished.
   claim if result == :done { shows_separators(@view.layout.display, number, before.size) }
 
-  rest = text[@number_start(text)..]
+  rest = text[label_size(@field.labels, text)..]
   pasted = @field.value_of(rest)
   if pasted.is_empty() { return :skipped }
   caret = @caret()

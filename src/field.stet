@@ -1,5 +1,5 @@
 // A field's masks, and the choice among them by a value's first characters.
-import ./characters { all_storable, bare, is_storable, trim, trimmed }
+import ./characters { all_storable, bare, is_storable }
 import ./checks { Check }
 import ./labels { Label }
 import ./layout { Layout, Status, displayed, lay_out }
@@ -274,22 +274,6 @@ pub fn Field.value_of(self, text: [Char]) -> List<Char> {
   claim result == @entered(text)
 
   text.filter(char => not @skips(char)).map(char => char.upper_ascii())
-}
-
-// The text is how the field displays a value that fits. A script can't paste the spaces at a
-// display's ends, so those may be missing.
-pub spec fn Field.is_display(self, text: [Char]) -> Bool {
-  display = @display_of(@entered(text))
-  @fits(@entered(text)) and (text == display or text == trimmed(display))
-}
-
-pub fn Field.displays(self, text: [Char]) -> Bool {
-  claim result == @is_display(text)
-
-  value = @value_of(text)
-  if @refusal(value) is not none { return false }
-  display = @view(value).layout.display
-  text == display or text == trim(display)
 }
 
 pub table Refusal     | message: Str {

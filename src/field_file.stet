@@ -15,6 +15,8 @@ fn cut_at_when(text: Str) -> (Str, Str?) {
 }
 
 fn add_mask(edit field: Field, line: Line, mask_number: Int) {
+  proved require field.labels.is_empty()
+
   (source, condition) = cut_at_when(line.rest)
   mask = Mask.parse(source.trim()) catch invalid { fail line.invalid(invalid.message()) }
   prefixes: List<Str> = if condition is some(words) { words.words().list() } else { [""] }

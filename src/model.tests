@@ -235,17 +235,8 @@ pub fn after_label(labels: [Text], text: Str) -> Text? {
   none
 }
 
-fn Model.number_part(self, text: Str) -> Text {
-  picture = @show(bare(text))
-  if @value == "" and picture.status != "mismatch" and picture.display.trim() == text {
-    return text
-  }
-
-  after_label(@labels, text) else text
-}
-
 pub fn Model.paste(edit self, copied: Str) -> Text {
-  text = @number_part(copied.trim())
+  text = after_label(@labels, copied.trim()) else copied.trim()
   (before, after) = @halves()
   head = before + @entered(text)
   if head == before { return no_change }
