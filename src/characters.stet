@@ -36,6 +36,15 @@ pub spec fn all_storable(value: [Char]) -> Bool {
   every char in value { is_storable(char) }
 }
 
+// Copied text often carries these invisible marks: a zero-width space, four direction marks, a word
+// joiner and a byte order mark. Others aren't harmless, such as U+202E, which shows digits
+// backwards.
+pub fn is_mark(char: Char) -> Bool {
+  char is '\u{200b}' | '\u{200e}' | '\u{200f}' | '\u{202a}' | '\u{202c}' | '\u{2060}' | '\u{feff}'
+}
+
+pub spec fn unmarked(text: [Char]) -> [Char] { text.filter(char => not is_mark(char)) }
+
 // Returns the text without the whitespace at its ends.
 pub fn trim(text: [Char]) -> [Char] {
   claim result == trimmed(text)

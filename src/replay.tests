@@ -277,6 +277,34 @@ test "a field is refused for the first label that the model doesn't allow" (
   expect found == mistake
 }
 
+table Mark      | char: Char {
+  zero_width    | '\u{200b}'
+  left_to_right | '\u{200e}'
+  right_to_left | '\u{200f}'
+  embedding     | '\u{202a}'
+  embedding_end | '\u{202c}'
+  word_joiner   | '\u{2060}'
+  byte_order    | '\u{feff}'
+}
+
+// A mark may also land among the blanks around a paste, which a script leaves out.
+test "marks anywhere in a paste change nothing in a replay" (
+  masks: [Pattern?; 4],
+  names: [Name; 3],
+  edits: [Edit; 40],
+  marks: [(Position, Mark); 3],
+) {
+  (field_text, session) = modeled(masks, [], edits, names)
+  marked_lines = session.lines.map(line => {
+    text = line.strip_prefix("paste ") else return Text(line)
+    var chars = " \t{text}\t ".char_list()
+    for (position, mark) in marks { chars.insert(position % (chars.size + 1), mark.char) }
+    "paste {Text.from_chars(chars)}"
+  })
+
+  expect replayed(field_text, marked_lines.join("\n")) == session.rows
+}
+
 test "a long paste goes in whole, or is refused whole" {
   size = each(34, 35, 64, 255, 256, 257)
   mask = "mask {"X".repeat(size)}"
