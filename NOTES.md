@@ -4,7 +4,8 @@
 None.
 
 ## Rules that must always hold
-A label that's left out of a paste only names the number, so rules 1, 4 and 7 are about the rest.
+A label that's left out of a paste only names the number, and the seven invisible marks in README.md
+are no part of it, so rules 1, 4 and 7 are about the rest. Rule 12 is about a paste without its marks.
 
 1. Nothing that I entered is lost or reordered, even when the field switches masks.
 2. What I see, without its separators, is exactly the value that's stored.
@@ -27,6 +28,7 @@ A label that's left out of a paste only names the number, so rules 1, 4 and 7 ar
 12. Adding labels to a field changes nothing in a replay in which no paste begins with one of them,
     so long as the field is still accepted.
 13. In a field that's accepted, no entry that isn't a mismatch begins with one of its labels.
+14. Adding any of the seven marks to a paste, anywhere, never changes what it does.
 
 ## Other rules
 - A key is accepted if the characters up to it suit a mask that they choose, or are on the way to
@@ -41,6 +43,8 @@ A label that's left out of a paste only names the number, so rules 1, 4 and 7 ar
   key, that's about the characters up to it, and if those fit, the reason is "too long".
 - A paste is refused as "separator out of place" only if its value fits, so the other reasons come
   first. One that has only separators and whitespace is "no change", wherever the cursor is.
+- Once a paste's marks are left out, so are the spaces and tabs that are then at its ends, as a script
+  without the marks would have done. So `IBAN`, a space and a mark is `IBAN` alone, which has no label.
 - A label starts at a paste's very first character, so there's none after a leading no-break space,
   which a script doesn't trim. The whitespace after a label may be of any kind.
 - A colon after a label goes with the label, even if it's one of the field's separators.

@@ -120,7 +120,7 @@ other mistake.
 | Line | What it does |
 |-|-|
 | `type TEXT` | presses each key in turn |
-| `paste TEXT` | inserts the text, without its label, if the whole result fits the field and its separators stay in place, and otherwise nothing |
+| `paste TEXT` | inserts the text, without its marks and its label, if the whole result fits the field and its separators stay in place, and otherwise nothing |
 | `backspace`, `delete` | removes the entered character before or after the cursor, across separators |
 | `left`, `right` | moves over one displayed character |
 | `home`, `end`, `cursor N` | moves to the start, the end or position N |
@@ -142,6 +142,12 @@ That rule has limits:
 - **One separator stands for any other.** Under `9[,999][.99]`, a pasted `1.234` shows as `1,234`.
 - **Only the pasted separators are checked.** Those already shown may still move, so under
   `9[9][9].99`, pasting `0` after `1.25` shows `12.50`.
+
+Text that's copied on a phone often carries invisible marks. A paste is treated as if it had none of
+U+200B, U+200E, U+200F, U+202A, U+202C, U+2060 and U+FEFF, wherever they stand, even before or inside
+its label. They're neither whitespace nor separators, and a paste of nothing else is "no change".
+Typing one is refused. So is pasting any other invisible character that isn't whitespace, such as
+U+202E, which shows digits backwards.
 
 ## What's proved
 These rules hold for every field and script that's accepted, and after any sequence of edits. The
@@ -170,7 +176,11 @@ proofs stop at the files on one side and at the printed rows on the other, as "O
   change" exactly when there is none.
 - Every other character keeps its order and its side of the cursor, even if the mask changes.
 
-**Pastes,** once any label has been left out
+**Invisible marks**
+- Two pasted texts that differ only in their marks have the same outcome, and leave the same value,
+  display, cursor and status.
+
+**Pastes,** once any marks and any label have been left out
 - A paste goes in with all its letters and digits, or changes nothing. It never leaves more characters
   than the mask has places.
 - Only whitespace and the separators in the field's own masks are skipped, in a paste or as a key.
@@ -210,8 +220,11 @@ value. The number's own letters may then be left out of a paste in the middle of
 
 ### Only tested
 - Getting a file's text from the disk or from standard input, and which characters count as line breaks.
+- Which characters count as marks, and that a mark among the blanks around a script's paste changes
+  nothing.
 - Which texts are refused as masks, and which masks, prefixes, numbers, checks and labels a field file
-  gives. That includes that its `check` and `label` lines leave the rest of the field alone.
+  gives. That includes that its `check` and `label` lines leave the rest of the field alone, and which
+  mistake is reported.
 - That every well-formed script is accepted.
 - All that's printed: `explain`, the rows of a replay, the messages and the exit codes.
 

@@ -45,18 +45,21 @@ pub fn is_mark(char: Char) -> Bool {
 
 pub spec fn unmarked(text: [Char]) -> [Char] { text.filter(char => not is_mark(char)) }
 
-// Returns the text without the whitespace at its ends.
+// These are what a script leaves out around a line's text.
+pub fn is_blank(char: Char) -> Bool { char is ' ' | '\t' }
+
+// Returns the text without the blanks at its ends.
 pub fn trim(text: [Char]) -> [Char] {
   claim result == trimmed(text)
 
-  first = text.find_where(char => not char.is_space()) else return []
-  last = text.find_last_where(char => not char.is_space()) else return []
+  first = text.find_where(char => not is_blank(char)) else return []
+  last = text.find_last_where(char => not is_blank(char)) else return []
   text[first..last + 1]
 }
 
 pub spec fn trimmed(text: [Char]) -> [Char] {
-  first = text.find_where(char => not char.is_space()) else return []
-  last = text.find_last_where(char => not char.is_space()) else return []
+  first = text.find_where(char => not is_blank(char)) else return []
+  last = text.find_last_where(char => not is_blank(char)) else return []
   text[first..last + 1]
 }
 

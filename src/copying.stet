@@ -1,9 +1,9 @@
 // What the user sees can be pasted back. The program never calls this: it's here to be proved.
-import ./characters { all_storable, bare, is_storable, trim, trimmed }
+import ./characters { all_storable, bare, is_blank, is_mark, is_storable, trim, trimmed, unmarked }
 import ./entry { Entry }
 import ./field { Field, beginning_has_room }
 import ./grouping { shows_separators }
-import ./labels { is_label_until, label_size }
+import ./labels { is_label_until, label_size, number_in }
 import ./layout { displayed }
 import ./mask { Mask }
 
@@ -17,13 +17,20 @@ pub fn pastes_back(copied: Entry, take empty: Entry, is_trimmed: Bool) -> Bool {
   display = copied.view.layout.display
   text: [Char] = if is_trimmed { trim(display) } else { display }
   prove copied.field.display_of(copied.value) == display
-  prove empty.field.entered(text) == copied.value and shows_separators(display, text, 0) by {
+  number = trim(display)
+  prove empty.field.entered(number) == copied.value and shows_separators(display, number, 0) by {
     display_is_entered(copied.field, copied.value)
     trimming_changes_nothing(copied.field, display, display)
   }
 
-  proof number_has_no_label(empty.field, text)
-  prove text[label_size(empty.field.labels, text)..] == text
+  prove number_in(empty.field.labels, text) == number by {
+    display_is_entered(copied.field, copied.value)
+    prove unmarked(text) == text
+    prove trimmed(text) == number
+    number_has_no_label(empty.field, number)
+    prove label_size(empty.field.labels, number) == 0
+  }
+
   outcome = empty.paste(text)
   outcome is not :refused(_) and empty.view.layout.display == display
 }
@@ -51,6 +58,7 @@ proof fn display_is_entered(field: Field, value: [Char]) {
   spec display = field.display_of(value)
   claim field.entered(display) == value
   claim shows_separators(display, display, 0)
+  claim every char in display { not is_mark(char) }
 
   prove every choice in field.choices {
     has_own_separators(choice.mask, displayed(choice.mask, value, 0, 0))
@@ -95,14 +103,15 @@ proof fn trimming_changes_nothing(field: Field, display: [Char], text: [Char]) {
   claim field.entered(trimmed(text)) == field.entered(text)
   claim if shows_separators(display, text, 0) { shows_separators(display, trimmed(text), 0) }
 
-  first = text.find_where(char => not char.is_space()) else 0
-  last = text.find_last_where(char => not char.is_space()) else -1
+  first = text.find_where(char => not is_blank(char)) else 0
+  last = text.find_last_where(char => not is_blank(char)) else -1
   ends_change_nothing(field, display, text, first, last + 1, 0)
 }
 
 spec fn has_own_separators(mask: Mask, display: [Char]) -> Bool {
   every char in display {
-    is_storable(char) or (mask.has_separator(char) and not is_storable(char.upper_ascii()))
+    is_storable(char)
+      or (mask.has_separator(char) and not is_storable(char.upper_ascii()) and not is_mark(char))
   }
 }
 

@@ -2,10 +2,10 @@
 // and the display is worked out from it afresh, so a change of mask has nothing to convert.
 must only panic explicitly
 
-import ./characters { all_storable, bare, is_storable }
+import ./characters { all_storable, bare, is_mark, is_storable, trim }
 import ./field { Field, Refusal, View, beginning_has_room }
 import ./grouping { moves_separator, shows_separators }
-import ./labels { label_size }
+import ./labels { label_size, number_in }
 
 pub type Entry {
   pub readonly field: Field,
@@ -113,7 +113,7 @@ pub fn Entry.type_key(edit self, key: Char) -> Outcome {
 }
 
 pub fn Entry.paste(edit self, text: [Char]) -> Outcome {
-  spec number = text[label_size((old @field).labels, text)..]
+  spec number = number_in((old @field).labels, text)
   spec entered = (old @field).entered(number)
   spec before = (old self).before_cursor()
   spec whole = before + entered + (old self).after_cursor()
@@ -146,7 +146,10 @@ pub fn Entry.paste(edit self, text: [Char]) -> Outcome {
   // What went in reads as it was written: no separator has moved, or vanished.
   claim if result == :done { shows_separators(@view.layout.display, number, before.size) }
 
-  rest = text[label_size(@field.labels, text)..]
+  // A mark at either end may have hidden blanks that the script would otherwise have left out.
+  visible = text.filter(char => not is_mark(char))
+  kept = trim(visible)
+  rest = kept[label_size(@field.labels, kept)..]
   pasted = @field.value_of(rest)
   if pasted.is_empty() { return :skipped }
   caret = @caret()

@@ -1,8 +1,9 @@
 // What labels may change. The program never calls this: it's here to be proved.
+import ./characters { is_blank, is_mark, trimmed, unmarked }
 import ./copying { ends_change_nothing }
 import ./entry { Entry }
 import ./field { Field, beginning_has_room, fitting_value_is_held }
-import ./labels { Label, is_label_until, label_size }
+import ./labels { Label, is_label_until, label_size, number_in }
 import ./meaning { goes_in }
 import ./unchecked { Edit }
 
@@ -19,21 +20,62 @@ pub proof fn no_entry_begins_with_label(entry: Entry, label: Label) {
 // Pastes a number alone, and then with the label that's in front of it, which ends at `start`.
 pub fn label_never_refuses(entry: Entry, text: [Char], start: Int) -> Bool {
   proved require 0 <= start <= text.size and is_label_until(entry.field.labels, text, start)
-  proved require label_size(entry.field.labels, text[start..]) == 0  // A number has no label.
+
+  // A number has no label to leave out.
+  proved require label_size(entry.field.labels, trimmed(unmarked(text[start..]))) == 0
   claim result
 
   var alone = copy entry, labeled = copy entry
-  number = text[start..]
-  prove number[label_size(entry.field.labels, number)..] == number
-  if alone.paste(number) != :done { return true }
-  prove goes_in(entry, number)
+  spec number = trimmed(unmarked(text[start..]))
+  prove number_in(entry.field.labels, text[start..]) == number
+  if alone.paste(text[start..]) != :done { return true }
+  prove goes_in(entry, number) and number.size > 0
+  spec kept = trimmed(unmarked(text))
+  proof label_is_kept(entry.field.labels, text, start)
+  proof goes_in_behind_label(entry, kept, kept.size - number.size)
+  prove goes_in(entry, number_in(entry.field.labels, text))
+  labeled.paste(text) == :done
+}
+
+// Without its marks and the blanks at its ends, a labeled number is still that number behind a
+// label.
+proof fn label_is_kept(labels: Set<Label>, text: [Char], start: Int) {
+  require 0 <= start <= text.size and is_label_until(labels, text, start)
+  require trimmed(unmarked(text[start..])).size > 0
+
+  spec number = trimmed(unmarked(text[start..]))
+  spec kept = trimmed(unmarked(text))
+  claim kept.size >= number.size and kept[kept.size - number.size..] == number
+  claim is_label_until(labels, kept, kept.size - number.size)
+
+  label = text[..start]
+  rest = unmarked(text[start..])
+  first = rest.find_where(char => not is_blank(char)) else 0
+  last = rest.find_last_where(char => not is_blank(char)) else 0
+  prove number == rest[first..last + 1]
+  prove every char in label { not is_mark(char) }
+  prove unmarked(label) == label
+  prove text == label + text[start..]
+  prove unmarked(text) == label + rest
+  prove not is_blank(label[0])
+  prove (label + rest).find_where(char => not is_blank(char)) == 0
+  prove (label + rest).find_last_where(char => not is_blank(char)) == start + last
+  prove kept == label + rest[..last + 1]
+  prove kept.size - number.size == start + first
+  prove every at in start..start + first { kept[at].is_space() }
+  prove every size in 0..=start { kept[..size] == text[..size] }
+}
+
+proof fn goes_in_behind_label(entry: Entry, text: [Char], start: Int) {
+  require 0 <= start <= text.size and is_label_until(entry.field.labels, text, start)
+  require goes_in(entry, text[start..])
+  claim goes_in(entry, text[label_size(entry.field.labels, text)..])
+
   end = label_size(entry.field.labels, text)
   prove start <= end
   prove every at in start..end { text[at].is_space() or text[at] == ':' }
-  proof goes_in_without_gap(entry, number, end - start)
-  prove number[end - start..] == text[end..]
-  prove goes_in(entry, text[end..])
-  labeled.paste(text) == :done
+  goes_in_without_gap(entry, text[start..], end - start)
+  prove text[start..][end - start..] == text[end..]
 }
 
 // A number may itself begin with whitespace or a colon, which a label would take.
@@ -72,7 +114,9 @@ pub fn start_both(plain: Field, labeled: Field) -> (Entry, Entry) {
 pub fn edit_both(edit plain: Entry, edit labeled: Entry, change: Edit) -> Bool {
   proved require are_alike(plain, labeled) and plain.field.labels.is_empty()
   proved require if change is :paste(text) {
-    every end: Int { not is_label_until(labeled.field.labels, text, end) }
+    every end: Int {
+      not is_label_until(labeled.field.labels, trimmed(unmarked(text)), end)
+    }
   }
 
   claim result and are_alike(plain, labeled)
@@ -80,9 +124,10 @@ pub fn edit_both(edit plain: Entry, edit labeled: Entry, change: Edit) -> Bool {
   is_same = match change {
     :type_key(key) => plain.type_key(key) == labeled.type_key(key)
     :paste(text) => {
-      prove text[label_size(plain.field.labels, text)..] == text
-      prove text[label_size(labeled.field.labels, text)..] == text
-      prove plain.field.entered(text) == labeled.field.entered(text)
+      spec number = trimmed(unmarked(text))
+      prove number_in(plain.field.labels, text) == number
+      prove number_in(labeled.field.labels, text) == number
+      prove plain.field.entered(number) == labeled.field.entered(number)
       plain.paste(text) == labeled.paste(text)
     }
     :backspace => plain.backspace() == labeled.backspace()

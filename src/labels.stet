@@ -1,6 +1,8 @@
 // The words that may name a pasted number, as in `IBAN: DE89`.
 must only panic explicitly
 
+import ./characters { trimmed, unmarked }
+
 // A label is kept in capitals.
 pub type Label = List<Char> where it.size > 0 and every char in it { 'A' <= char <= 'Z' }
 
@@ -41,6 +43,12 @@ pub fn label_size(labels: Set<Label>, text: [Char]) -> Int {
   end = if text.get(next) == ':' { past_spaces(text, next + 1) } else { next }
   is_label = end > word_end and labels.has(text[..word_end].map(char => char.upper_ascii()))
   if is_label { end } else { 0 }
+}
+
+// Returns what's left of a paste without its marks, the blanks at its ends and its label.
+pub spec fn number_in(labels: Set<Label>, text: [Char]) -> [Char] {
+  kept = trimmed(unmarked(text))
+  kept[label_size(labels, kept)..]
 }
 
 test "a label takes its whitespace and one colon with it" {

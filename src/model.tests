@@ -235,8 +235,14 @@ pub fn after_label(labels: [Text], text: Str) -> Text? {
   none
 }
 
+// Returns the text that a script would paste if it were written without any marks.
+pub fn as_pasted(copied: Str) -> Text {
+  marks = "\u{200b}\u{200e}\u{200f}\u{202a}\u{202c}\u{2060}\u{feff}"
+  Text.from_chars(copied.chars.filter(char => not marks.contains("{char}"))).trim()
+}
+
 pub fn Model.paste(edit self, copied: Str) -> Text {
-  text = after_label(@labels, copied.trim()) else copied.trim()
+  text = after_label(@labels, as_pasted(copied)) else as_pasted(copied)
   (before, after) = @halves()
   head = before + @entered(text)
   if head == before { return no_change }

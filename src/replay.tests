@@ -33,6 +33,7 @@ table Symbol | text: Str {
   space      | " "
   bracket    | "["
   stray      | "?"
+  mark       | "\u{200e}"
 }
 
 // These may be labels. Most could also stand in a value, and many fields refuse them.
@@ -133,7 +134,8 @@ fn Session.apply(edit self, change: Edit) {
       @lines.push("type {input.text()}")
       for key in input.text().trim().chars {
         note = @model.type_key("{key}")
-        @report("type " + "{key}".replace(" ", "space").replace("·", "U+00B7"), note)
+        name = "{key}".replace(" ", "space").replace("·", "U+00B7").replace("\u{200e}", "U+200E")
+        @report("type {name}", note)
       }
     }
     :paste(input) => @paste(input.text())
@@ -255,7 +257,7 @@ test "labels are left out as the model says, and change no other paste" (
 
   (plain_field, _) = modeled(masks, checks, [])
   script_text = session.lines
-    .filter(line => model.after_label(labels, line.trim_prefix("paste ").trim()) is none)
+    .filter(line => model.after_label(labels, model.as_pasted(line.trim_prefix("paste "))) is none)
     .join("\n")
   expect replayed(labeled_field, script_text) == replayed(plain_field, script_text)
 }
@@ -361,4 +363,25 @@ test "a label is left out even where it could be part of the value" {
   expect replayed(field_text, "paste {text}") == [`paste "12B |" 4 "12B" 1 incomplete`]
   expect replayed(field_text, "type 9\npaste REF 1")[1] == `paste "91|" 2 "91" 1 incomplete`
   expect replayed(field_text, "paste REF 1234") == [`paste "123 4|" 5 "1234" 1 incomplete`]
+}
+
+test "only the seven marks are left out, and only of a paste" {
+  refused = `"|" 0 "" 1 incomplete (refused: doesn't fit the mask)`
+  mark = each(Mark.all).char
+  expect replayed("mask 99", "paste {mark} {mark}") == [`paste "|" 0 "" 1 incomplete (no change)`]
+  expect replayed("mask 99", "type {mark}") == ["type {code_of(mark)} {refused}"]
+  expect field_file.parse("mask 9{mark}9") fails InvalidLine { number: 1, .. }
+  others =
+    "\u{ad}\u{61c}\u{180e}\u{200c}\u{200d}\u{202b}\u{202d}\u{202e}\u{2061}\u{2066}\u{2069}\u{fe0f}"
+  for other in others.chars {
+    expect replayed("mask 99", "paste {other}12") == ["paste {refused}"]
+  }
+}
+
+test "a mark neither hides a label nor makes one" {
+  field_text = "label Ref\nmask 99"
+  refused = `paste "|" 0 "" 1 incomplete (refused: too long)`
+  expect replayed(field_text, "paste \u{200e} Ref 12") == [`paste "12|" 2 "12" 1 complete`]
+  expect replayed(field_text, "paste Ref{each("", " \u{200e}")}") == [refused]
+  expect replayed(field_text, "paste {each("", "\u{200e}")}\u{a0}Ref 12") == [refused]
 }

@@ -44,6 +44,10 @@ spread_paste '0044 0532' |
 spread_paste '0044 0532 0' |
   expect_last_row 'paste "|" 0 "" 1 incomplete (refused: too long)'
 
+# Marks are left out however many there are. These are U+200E.
+{ printf 'paste DE89 3704'; repeat "$(printf '\342\200\216')" 10000000; echo '0044 0532'; } |
+  expect_last_row 'paste "DE89 3704 0044 0532|" 19 "DE89370400440532" 1 complete'
+
 # A long session has a row for every edit.
 yes "$(printf 'type DE89370400\nbackspace 10')" | head -n 10000 |
   expect_last_row 'backspace "|" 0 "" 1 incomplete'
