@@ -1,5 +1,5 @@
 // What labels may change. The program never calls this: it's here to be proved.
-import ./characters { is_blank, is_mark, trimmed, unmarked }
+import ./characters { is_blank, trimmed, unmarked }
 import ./copying { ends_change_nothing }
 import ./entry { Entry }
 import ./field { Field, beginning_has_room, fitting_value_is_held }
@@ -12,7 +12,6 @@ pub proof fn no_entry_begins_with_label(entry: Entry, label: Label) {
   claim not entry.value.starts_with(label)
 
   if entry.value.starts_with(label) {
-    prove entry.value == label + entry.value[label.size..]
     beginning_has_room(entry.field, label, entry.value[label.size..])
   }
 }
@@ -27,13 +26,10 @@ pub fn label_never_refuses(entry: Entry, text: [Char], start: Int) -> Bool {
 
   var alone = copy entry, labeled = copy entry
   spec number = trimmed(unmarked(text[start..]))
-  prove number_in(entry.field.labels, text[start..]) == number
   if alone.paste(text[start..]) != :done { return true }
-  prove goes_in(entry, number) and number.size > 0
   spec kept = trimmed(unmarked(text))
   proof label_is_kept(entry.field.labels, text, start)
   proof goes_in_behind_label(entry, kept, kept.size - number.size)
-  prove goes_in(entry, number_in(entry.field.labels, text))
   labeled.paste(text) == :done
 }
 
@@ -52,18 +48,10 @@ proof fn label_is_kept(labels: Set<Label>, text: [Char], start: Int) {
   rest = unmarked(text[start..])
   first = rest.find_where(char => not is_blank(char)) else 0
   last = rest.find_last_where(char => not is_blank(char)) else 0
-  prove number == rest[first..last + 1]
-  prove every char in label { not is_mark(char) }
   prove unmarked(label) == label
-  prove text == label + text[start..]
-  prove unmarked(text) == label + rest
   prove not is_blank(label[0])
-  prove (label + rest).find_where(char => not is_blank(char)) == 0
-  prove (label + rest).find_last_where(char => not is_blank(char)) == start + last
   prove kept == label + rest[..last + 1]
   prove kept.size - number.size == start + first
-  prove every at in start..start + first { kept[at].is_space() }
-  prove every size in 0..=start { kept[..size] == text[..size] }
 }
 
 proof fn goes_in_behind_label(entry: Entry, text: [Char], start: Int) {
@@ -75,7 +63,6 @@ proof fn goes_in_behind_label(entry: Entry, text: [Char], start: Int) {
   prove start <= end
   prove every at in start..end { text[at].is_space() or text[at] == ':' }
   goes_in_without_gap(entry, text[start..], end - start)
-  prove text[start..][end - start..] == text[end..]
 }
 
 // A number may itself begin with whitespace or a colon, which a label would take.
