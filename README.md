@@ -104,7 +104,8 @@ field, so their lines may stand anywhere, and naming one twice is harmless.
 A paste may begin with a label, followed by whitespace, or by one colon with any whitespace around it.
 All that is left out, and the rest is treated as if it had been pasted alone, wherever the cursor is.
 So it may still be refused or fail a check, and `IBAN:` alone is "no change". Only one label is left
-out, and there's none in `IBANDE89`, or in `IBAN` alone. Typing and `explain` ignore labels.
+out, and there's none in `IBANDE89`, or in `IBAN` alone. Typing ignores labels, and `explain` doesn't
+list them.
 
 **A label that an entry could start with is a mistake in the file,** since a paste can't say which is
 meant. That's any label whose letters, pasted alone into the empty field, would go in, even as part of
@@ -146,8 +147,8 @@ That rule has limits:
 Text that's copied on a phone often carries invisible marks. A paste is treated as if it had none of
 U+200B, U+200E, U+200F, U+202A, U+202C, U+2060 and U+FEFF, wherever they stand, even before or inside
 its label. They're neither whitespace nor separators, and a paste of nothing else is "no change".
-Typing one is refused. So is pasting any other invisible character that isn't whitespace, such as
-U+202E, which shows digits backwards.
+Typing one is refused. So is pasting any other invisible character that isn't whitespace or a
+separator, such as U+202E, which shows digits backwards.
 
 ## What's proved
 These rules hold for every field and script that's accepted, and after any sequence of edits. The
@@ -223,8 +224,8 @@ value. The number's own letters may then be left out of a paste in the middle of
 - Which characters count as marks, and that a mark among the blanks around a script's paste changes
   nothing.
 - Which texts are refused as masks, and which masks, prefixes, numbers, checks and labels a field file
-  gives. That includes that its `check` and `label` lines leave the rest of the field alone, and which
-  mistake is reported.
+  gives. That includes that its `check` and `label` lines leave the rest of the field alone, that a
+  label is only refused if an entry could start with it, and which mistake is reported.
 - That every well-formed script is accepted.
 - All that's printed: `explain`, the rows of a replay, the messages and the exit codes.
 
@@ -239,4 +240,4 @@ those in `explain`, are checked at run time.
 Nothing is proved about time or memory. An edit takes both in proportion to the mask's length times
 the value's, and each check adds time in proportion to the value's. Reading or explaining a field
 takes time in proportion to the square of its number of prefixes, and explaining a mask, to the square
-of its number of optional parts.
+of its number of optional parts. Judging each label takes about as long as pasting its letters would.
