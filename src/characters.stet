@@ -25,8 +25,16 @@ pub fn is_storable(char: Char) -> Bool {
   char is 'A'..='Z' | '0'..='9'
 }
 
-// Other claims call the two functions above, so these hold them to the rule.
+// Returns true for what's storable once it's a capital. Other alphabets don't count.
+pub fn is_letter_or_digit(char: Char) -> Bool {
+  claim result == (is_capital(char) or is_small_letter(char) or is_digit(char))
+
+  is_storable(char.upper_ascii())
+}
+
+// Other claims call the three functions above, so these hold them to the rule.
 spec fn is_capital(char: Char) -> Bool { 'A' <= char <= 'Z' }
+spec fn is_small_letter(char: Char) -> Bool { 'a' <= char <= 'z' }
 spec fn is_digit(char: Char) -> Bool { '0' <= char <= '9' }
 
 // Returns a display without its separators.

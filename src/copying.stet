@@ -1,5 +1,7 @@
 // What the user sees can be pasted back. The program never calls this: it's here to be proved.
-import ./characters { all_storable, bare, is_blank, is_mark, is_storable, trim, trimmed, unmarked }
+import ./characters {
+  all_storable, bare, is_blank, is_letter_or_digit, is_mark, is_storable, trim, trimmed, unmarked,
+}
 import ./entry { Entry }
 import ./field { Field, beginning_has_room }
 import ./grouping { shows_separators }
@@ -69,7 +71,7 @@ proof fn display_is_entered(field: Field, value: [Char]) {
 
   prove bare(display) == value
   prove every char in display { is_storable(char) != field.is_filler(char) }
-  prove every char in display { is_storable(char.upper_ascii()) == is_storable(char) }
+  prove every char in display { is_letter_or_digit(char) == is_storable(char) }
 }
 
 // A paste means the same without any whitespace and separators at its ends.
@@ -90,10 +92,9 @@ pub proof fn ends_change_nothing(
   }
 
   prove text == text[..from] + text[from..to] + text[to..]
-  prove every char in text[..from] { not is_storable(char.upper_ascii()) }
+  prove every char in text[..from] { not is_letter_or_digit(char) }
   prove every at in 0..to - from {
-    text[from..to][..at].count(char => is_storable(char.upper_ascii()))
-      == text[..from + at].count(char => is_storable(char.upper_ascii()))
+    text[from..to][..at].count(is_letter_or_digit) == text[..from + at].count(is_letter_or_digit)
   } by {
     prove text[..from + at] == text[..from] + text[from..to][..at]
   }
@@ -111,7 +112,7 @@ proof fn trimming_changes_nothing(field: Field, display: [Char], text: [Char]) {
 spec fn has_own_separators(mask: Mask, display: [Char]) -> Bool {
   every char in display {
     is_storable(char)
-      or (mask.has_separator(char) and not is_storable(char.upper_ascii()) and not is_mark(char))
+      or (mask.has_separator(char) and not is_letter_or_digit(char) and not is_mark(char))
   }
 }
 

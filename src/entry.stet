@@ -2,7 +2,7 @@
 // and the display is worked out from it afresh, so a change of mask has nothing to convert.
 must only panic explicitly
 
-import ./characters { all_storable, bare, is_mark, is_storable, trim }
+import ./characters { all_storable, bare, is_letter_or_digit, is_mark, is_storable, trim }
 import ./field { Field, Refusal, View, beginning_has_room }
 import ./grouping { moves_separator, shows_separators }
 import ./labels { label_size, number_in }
@@ -140,7 +140,7 @@ pub fn Entry.paste(edit self, text: [Char]) -> Outcome {
 
   // Whatever the field's separators are, no letter or digit of the number is left out.
   claim if result == :done {
-    @value.size == (old @value).size + number.count(char => is_storable(char.upper_ascii()))
+    @value.size == (old @value).size + number.count(is_letter_or_digit)
   }
 
   // What went in reads as it was written: no separator has moved, or vanished.
@@ -157,8 +157,8 @@ pub fn Entry.paste(edit self, text: [Char]) -> Outcome {
   prove rest == number and pasted == entered
   prove value == whole and caret == before.size
   if @field.refusal(value) is some(refusal) { return :refused(refusal) }
-  prove every char in rest { @field.is_filler(char) != is_storable(char.upper_ascii()) }
-  prove pasted.size == rest.count(char => is_storable(char.upper_ascii()))
+  prove every char in rest { @field.is_filler(char) != is_letter_or_digit(char) }
+  prove pasted.size == rest.count(is_letter_or_digit)
   view = @field.view(value)
   if moves_separator(view.layout.display, rest, caret) { return :refused(:misplaced_separator) }
   @set(value, view, caret + pasted.size)

@@ -2,7 +2,7 @@
 // before it, so it's the same in a value, in its display and in any other way of writing it.
 must only panic explicitly
 
-import ./characters { bare, is_storable }
+import ./characters { bare, is_letter_or_digit, is_storable }
 
 spec fn has_separator_at(display: [Char], point: Int) -> Bool {
   any at, char in display { not is_storable(char) and bare(display[..at]).size == point }
@@ -12,8 +12,8 @@ spec fn has_separator_at(display: [Char], point: Int) -> Bool {
 // Whitespace counts as a separator in the display, but not in the text.
 pub spec fn shows_separators(display: [Char], text: [Char], start: Int) -> Bool {
   every at, char in text {
-    if not is_storable(char.upper_ascii()) and not char.is_space() {
-      has_separator_at(display, start + text[..at].count(other => is_storable(other.upper_ascii())))
+    if not is_letter_or_digit(char) and not char.is_space() {
+      has_separator_at(display, start + text[..at].count(is_letter_or_digit))
     }
   }
 }
@@ -37,9 +37,9 @@ pub fn moves_separator(display: [Char], text: [Char], start: Size) -> Bool {
   shown = separator_points(display)
   var point: Int = start
   for at, char in text {
-    invariant point == start + text[..at].count(other => is_storable(other.upper_ascii()))
+    invariant point == start + text[..at].count(is_letter_or_digit)
 
-    if is_storable(char.upper_ascii()) {
+    if is_letter_or_digit(char) {
       point += 1
     } else if not char.is_space() and not shown.has(point) {
       return true

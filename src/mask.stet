@@ -1,10 +1,10 @@
 // Reads a mask such as `AA99 9999[ 9999]`.
 import unicode
-import ./characters { Kind, is_mark, is_storable }
+import ./characters { Kind, is_letter_or_digit, is_mark, is_storable }
 import ./notation { depth, is_place, is_read_as, is_separator, means }
 
 // No separator is a mark, which would be left out when a display is pasted back.
-pub type Separator = Char where not is_storable(it.upper_ascii()) and not is_mark(it)
+pub type Separator = Char where not is_letter_or_digit(it) and not is_mark(it)
 
 // What one character of a mask means.
 pub type Step =
