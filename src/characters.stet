@@ -51,6 +51,12 @@ pub fn is_mark(char: Char) -> Bool {
   char is '\u{200b}' | '\u{200e}' | '\u{200f}' | '\u{202a}' | '\u{202c}' | '\u{2060}' | '\u{feff}'
 }
 
+pub fn without_marks(text: [Char]) -> List<Char> {
+  claim result == unmarked(text)
+
+  text.filter(char => not is_mark(char))
+}
+
 pub spec fn unmarked(text: [Char]) -> [Char] { text.filter(char => not is_mark(char)) }
 
 // These are what a script leaves out around a line's text.
@@ -70,6 +76,10 @@ pub spec fn trimmed(text: [Char]) -> [Char] {
   last = text.find_last_where(char => not is_blank(char)) else return []
   text[first..last + 1]
 }
+
+// Returns a pasted text without its marks, and then without the blanks at its ends. A mark there
+// may have hidden blanks that a script would otherwise have left out.
+pub spec fn cleaned(text: [Char]) -> [Char] { trimmed(unmarked(text)) }
 
 // Names a character as in "U+00A0".
 pub fn code_of(char: Char) -> Text { "U+{Int(char).hex(4).upper_ascii()}" }

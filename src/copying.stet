@@ -5,7 +5,7 @@ import ./characters {
 import ./entry { Entry }
 import ./field { Field, beginning_has_room }
 import ./grouping { shows_separators }
-import ./labels { is_label_until, label_size, number_in }
+import ./labels { is_label_until, label_size, pasted_number }
 import ./layout { displayed }
 import ./mask { Mask }
 
@@ -25,7 +25,7 @@ pub fn pastes_back(copied: Entry, take empty: Entry, is_trimmed: Bool) -> Bool {
     trimming_changes_nothing(copied.field, display, display)
   }
 
-  prove number_in(empty.field.labels, text) == number by {
+  prove pasted_number(empty.field.labels, text) == number by {
     display_is_entered(copied.field, copied.value)
     prove unmarked(text) == text
     prove trimmed(text) == number

@@ -2,10 +2,10 @@
 // and the display is worked out from it afresh, so a change of mask has nothing to convert.
 must only panic explicitly
 
-import ./characters { all_storable, bare, is_letter_or_digit, is_mark, is_storable, trim }
+import ./characters { all_storable, bare, is_letter_or_digit, is_storable, trim, without_marks }
 import ./field { Field, Refusal, View, beginning_has_room }
 import ./grouping { moves_separator, shows_separators }
-import ./labels { label_size, number_in }
+import ./labels { pasted_number, without_label }
 
 pub type Entry {
   pub readonly field: Field,
@@ -113,7 +113,7 @@ pub fn Entry.type_key(edit self, key: Char) -> Outcome {
 }
 
 pub fn Entry.paste(edit self, text: [Char]) -> Outcome {
-  spec number = number_in((old @field).labels, text)
+  spec number = pasted_number((old @field).labels, text)
   spec entered = (old @field).entered(number)
   spec before = (old self).before_cursor()
   spec whole = before + entered + (old self).after_cursor()
@@ -146,22 +146,22 @@ pub fn Entry.paste(edit self, text: [Char]) -> Outcome {
   // What went in reads as it was written: no separator has moved, or vanished.
   claim if result == :done { shows_separators(@view.layout.display, number, before.size) }
 
-  // A mark at either end may have hidden blanks that the script would otherwise have left out.
-  visible = text.filter(char => not is_mark(char))
-  kept = trim(visible)
-  rest = kept[label_size(@field.labels, kept)..]
-  pasted = @field.value_of(rest)
-  if pasted.is_empty() { return :skipped }
+  @insert(without_label(@field.labels, trim(without_marks(text))))
+}
+
+// Puts a pasted number in at the cursor. The names here mean what they do in the claims of `paste`.
+fn Entry.insert(edit self, number: [Char]) -> Outcome {
+  entered = @field.value_of(number)
+  if entered.is_empty() { return :skipped }
   caret = @caret()
-  value = @value[..caret] + pasted + @value[caret..]
-  prove rest == number and pasted == entered
-  prove value == whole and caret == before.size
-  if @field.refusal(value) is some(refusal) { return :refused(refusal) }
-  prove every char in rest { @field.is_filler(char) != is_letter_or_digit(char) }
-  prove pasted.size == rest.count(is_letter_or_digit)
-  view = @field.view(value)
-  if moves_separator(view.layout.display, rest, caret) { return :refused(:misplaced_separator) }
-  @set(value, view, caret + pasted.size)
+  whole = @value[..caret] + entered + @value[caret..]
+  prove whole == @before_cursor() + entered + @after_cursor() and caret == @before_cursor().size
+  if @field.refusal(whole) is some(refusal) { return :refused(refusal) }
+  prove every char in number { @field.is_filler(char) != is_letter_or_digit(char) }
+  prove entered.size == number.count(is_letter_or_digit)
+  view = @field.view(whole)
+  if moves_separator(view.layout.display, number, caret) { return :refused(:misplaced_separator) }
+  @set(whole, view, caret + entered.size)
   :done
 }
 

@@ -1,9 +1,9 @@
 // What labels may change. The program never calls this: it's here to be proved.
-import ./characters { is_blank, trimmed, unmarked }
+import ./characters { cleaned, is_blank, unmarked }
 import ./copying { ends_change_nothing }
 import ./entry { Entry }
 import ./field { Field, beginning_has_room, fitting_value_is_held }
-import ./labels { Label, is_label_until, label_size, number_in }
+import ./labels { Label, is_label_until, label_size, pasted_number }
 import ./meaning { goes_in }
 import ./unchecked { Edit }
 
@@ -21,13 +21,13 @@ pub fn label_never_refuses(entry: Entry, text: [Char], start: Int) -> Bool {
   proved require 0 <= start <= text.size and is_label_until(entry.field.labels, text, start)
 
   // A number has no label to leave out.
-  proved require label_size(entry.field.labels, trimmed(unmarked(text[start..]))) == 0
+  proved require label_size(entry.field.labels, cleaned(text[start..])) == 0
   claim result
 
   var alone = copy entry, labeled = copy entry
-  spec number = trimmed(unmarked(text[start..]))
+  spec number = cleaned(text[start..])
   if alone.paste(text[start..]) != :done { return true }
-  spec kept = trimmed(unmarked(text))
+  spec kept = cleaned(text)
   proof label_is_kept(entry.field.labels, text, start)
   proof goes_in_behind_label(entry, kept, kept.size - number.size)
   labeled.paste(text) == :done
@@ -37,10 +37,10 @@ pub fn label_never_refuses(entry: Entry, text: [Char], start: Int) -> Bool {
 // label.
 proof fn label_is_kept(labels: Set<Label>, text: [Char], start: Int) {
   require 0 <= start <= text.size and is_label_until(labels, text, start)
-  require trimmed(unmarked(text[start..])).size > 0
+  require cleaned(text[start..]).size > 0
 
-  spec number = trimmed(unmarked(text[start..]))
-  spec kept = trimmed(unmarked(text))
+  spec number = cleaned(text[start..])
+  spec kept = cleaned(text)
   claim kept.size >= number.size and kept[kept.size - number.size..] == number
   claim is_label_until(labels, kept, kept.size - number.size)
 
@@ -101,9 +101,7 @@ pub fn start_both(plain: Field, labeled: Field) -> (Entry, Entry) {
 pub fn edit_both(edit plain: Entry, edit labeled: Entry, change: Edit) -> Bool {
   proved require are_alike(plain, labeled) and plain.field.labels.is_empty()
   proved require if change is :paste(text) {
-    every end: Int {
-      not is_label_until(labeled.field.labels, trimmed(unmarked(text)), end)
-    }
+    every end: Int { not is_label_until(labeled.field.labels, cleaned(text), end) }
   }
 
   claim result and are_alike(plain, labeled)
@@ -111,9 +109,9 @@ pub fn edit_both(edit plain: Entry, edit labeled: Entry, change: Edit) -> Bool {
   is_same = match change {
     :type_key(key) => plain.type_key(key) == labeled.type_key(key)
     :paste(text) => {
-      spec number = trimmed(unmarked(text))
-      prove number_in(plain.field.labels, text) == number
-      prove number_in(labeled.field.labels, text) == number
+      spec number = cleaned(text)
+      prove pasted_number(plain.field.labels, text) == number
+      prove pasted_number(labeled.field.labels, text) == number
       prove plain.field.entered(number) == labeled.field.entered(number)
       plain.paste(text) == labeled.paste(text)
     }

@@ -1,7 +1,7 @@
 // The words that may name a pasted number, as in `IBAN: DE89`.
 must only panic explicitly
 
-import ./characters { trimmed, unmarked }
+import ./characters { cleaned }
 
 // A label is kept in capitals.
 pub type Label = List<Char> where it.size > 0 and every char in it { 'A' <= char <= 'Z' }
@@ -45,10 +45,15 @@ pub fn label_size(labels: Set<Label>, text: [Char]) -> Int {
   if is_label { end } else { 0 }
 }
 
+pub fn without_label(labels: Set<Label>, text: [Char]) -> [Char] {
+  from text
+
+  text[label_size(labels, text)..]
+}
+
 // Returns what's left of a paste without its marks, the blanks at its ends and its label.
-pub spec fn number_in(labels: Set<Label>, text: [Char]) -> [Char] {
-  kept = trimmed(unmarked(text))
-  kept[label_size(labels, kept)..]
+pub spec fn pasted_number(labels: Set<Label>, text: [Char]) -> [Char] {
+  cleaned(text)[label_size(labels, cleaned(text))..]
 }
 
 test "a label takes its whitespace and one colon with it" {

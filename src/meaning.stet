@@ -2,7 +2,7 @@
 import ./entry { Entry }
 import ./field { Field }
 import ./grouping { shows_separators }
-import ./labels { number_in }
+import ./labels { pasted_number }
 import ./script { Action }
 
 // Returns what's before the cursor once each key has been pressed in turn.
@@ -38,7 +38,7 @@ pub spec fn is_effect(action: Action, start: Entry, end: Entry) -> Bool {
   match action {
     :type_keys(keys) => has_sides(end, typed(start.field, before, after, keys.char_list()), after)
     :paste(text) => {
-      number = number_in(start.field.labels, text.char_list())
+      number = pasted_number(start.field.labels, text.char_list())
       entered = start.field.entered(number)
       if goes_in(start, number) { has_sides(end, before + entered, after) } else { end == start }
     }

@@ -2,7 +2,7 @@
 // each edit or move keeps it so. The program never calls this: it's here to be proved.
 import ./entry { Entry }
 import ./field { Field, View }
-import ./labels { number_in }
+import ./labels { pasted_number }
 
 // The fields have the same masks and labels, and the first has no checks.
 spec fn only_adds_checks(plain: Field, checked: Field) -> Bool {
@@ -42,7 +42,7 @@ pub fn edit_both(edit plain: Entry, edit checked: Entry, change: Edit) -> Bool {
   match change {
     :type_key(key) => plain.type_key(key) == checked.type_key(key)
     :paste(text) => {
-      prove number_in(plain.field.labels, text) == number_in(checked.field.labels, text)
+      prove pasted_number(plain.field.labels, text) == pasted_number(checked.field.labels, text)
       plain.paste(text) == checked.paste(text)
     }
     :backspace => plain.backspace() == checked.backspace()
