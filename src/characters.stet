@@ -59,7 +59,7 @@ pub fn without_marks(text: [Char]) -> List<Char> {
 
 pub spec fn unmarked(text: [Char]) -> [Char] { text.filter(char => not is_mark(char)) }
 
-// These are what a script leaves out around a line's text.
+// A blank ends a line's keyword, and is left out at the ends of a paste.
 pub fn is_blank(char: Char) -> Bool { char is ' ' | '\t' }
 
 // Returns the text without the blanks at its ends.

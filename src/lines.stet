@@ -1,5 +1,5 @@
 // What field files and scripts have in common: a keyword on each line, blank lines and comments.
-import ./characters { code_of }
+import ./characters { code_of, is_blank }
 
 // `rest` is all that follows the keyword, without the whitespace around it.
 pub data Line { number: Int, keyword: Str, rest: Str }
@@ -10,7 +10,7 @@ pub fn InvalidLine.text(self) -> Text { "line {@number}: {@message}" }
 
 pub fn Line.invalid(self, message: Str) -> InvalidLine { InvalidLine { number: @number, message } }
 
-const blank = ascii_set(" \t")
+const blanks = ascii_set_where(byte => is_blank(Char(byte)))
 
 spec fn is_ignored(line: Str) -> Bool { line.trim().size == 0 or line.trim()[0] == '#' }
 
@@ -42,7 +42,7 @@ pub fn read(text: Str) -> List<Line> {
   claim if succeeds {
     every line in result {
       text.lines().get(line.number - 1) is some(written)
-        and line.keyword.size == (written.trim().find_in(blank) else written.trim().size)
+        and line.keyword.size == (written.trim().find_in(blanks) else written.trim().size)
     }
   }
 
@@ -55,7 +55,7 @@ pub fn read(text: Str) -> List<Line> {
     }
 
     if line.is_empty() or line.starts_with("#") { continue }
-    end = line.find_in(blank) else line.size
+    end = line.find_in(blanks) else line.size
     lines.push(Line { number: at + 1, keyword: line[..end], rest: line[end..].trim() })
   }
 
