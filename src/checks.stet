@@ -1,6 +1,6 @@
 // Verifies the check digits in a value.
 import ./characters { Kind, all_storable, is_storable }
-import ./passing {
+import ./specs/check_passing {
   all_digits, is_in_range, luhn_total, passes, satisfies, weighted_total, written_number,
 }
 

@@ -4,10 +4,10 @@ import ./checks { Check }
 import ./labels { Label }
 import ./layout { Layout, Status, displayed, lay_out }
 import ./mask { Mask }
-import ./matching {
+import ./specs/mask_matching {
   beginning_is_held, begins, fills, has_next_place, head_begins, only_kind_matters,
 }
-import ./passing { is_in_range, passes }
+import ./specs/check_passing { is_in_range, passes }
 
 // A mask has one of these for each of its prefixes. The default mask's prefix is empty.
 pub data Choice { prefix: List<Char>, mask_number: Int, mask: Mask }

@@ -2,7 +2,7 @@
 must only panic explicitly
 
 import ./characters { all_storable, bare, is_storable }
-import ./matching { begins, fills, spells }
+import ./specs/mask_matching { begins, fills, spells }
 import ./mask { Mask, Step }
 
 pub type Status =

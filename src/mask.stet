@@ -1,7 +1,7 @@
 // Reads a mask such as `AA99 9999[ 9999]`.
 import unicode
 import ./characters { Kind, is_letter_or_digit, is_mark, is_storable }
-import ./notation { depth, is_place, is_read_as, is_separator, means }
+import ./specs/mask_notation { depth, is_place, is_read_as, is_separator, means }
 
 // No separator is a mark, which would be left out when a display is pasted back.
 pub type Separator = Char where not is_letter_or_digit(it) and not is_mark(it)

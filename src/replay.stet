@@ -4,7 +4,7 @@ import ./characters { code_of }
 import ./entry { Entry, Outcome }
 import ./field { Field }
 import ./mask { cursor_mark }
-import ./meaning { has_sides, is_effect, typed }
+import ./specs/action_effects { has_sides, is_effect, typed }
 import ./script { Action }
 
 const headings: List<Text> = ["edit", "display", "cursor", "value", "mask", "status"]

@@ -1,7 +1,7 @@
 // What it means for a value to match a mask. These definitions are only used in claims. Each is
 // about the mask's steps from `at` on, and the value's characters from `placed` on.
-import ./characters { all_storable }
-import ./mask { Mask }
+import ../characters { all_storable }
+import ../mask { Mask }
 
 // The characters fill every place, with each optional part used wholly or not at all.
 pub spec fn fills(mask: Mask, value: [Char], at: Int, placed: Int) -> Bool {

@@ -1,6 +1,6 @@
 // What it means for a value to pass a check. These definitions are only used in claims, and share
 // nothing with the code that verifies one.
-import ./checks { Check, Method, Weight }
+import ../checks { Check, Method, Weight }
 
 pub spec fn is_digit(char: Char) -> Bool { '0' <= char <= '9' }
 

@@ -1,13 +1,13 @@
 // What the user sees can be pasted back. The program never calls this: it's here to be proved.
-import ./characters {
+import ../characters {
   all_storable, bare, is_blank, is_letter_or_digit, is_mark, is_storable, trim, trimmed, unmarked,
 }
-import ./entry { Entry }
-import ./field { Field, beginning_has_room }
-import ./grouping { shows_separators }
-import ./labels { is_label_until, label_size, pasted_number }
-import ./layout { displayed }
-import ./mask { Mask }
+import ../entry { Entry }
+import ../field { Field, beginning_has_room }
+import ../grouping { shows_separators }
+import ../labels { is_label_until, label_size, pasted_number }
+import ../layout { displayed }
+import ../mask { Mask }
 
 // Copies an entry's display, with or without the spaces at its ends, and pastes it into the same
 // field while that's empty.

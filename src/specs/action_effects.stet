@@ -1,9 +1,9 @@
 // What each action of a script does to an entry. These definitions are only used in claims.
-import ./entry { Entry }
-import ./field { Field }
-import ./grouping { shows_separators }
-import ./labels { pasted_number }
-import ./script { Action }
+import ../entry { Entry }
+import ../field { Field }
+import ../grouping { shows_separators }
+import ../labels { pasted_number }
+import ../script { Action }
 
 // Returns what's before the cursor once each key has been pressed in turn.
 pub spec fn typed(field: Field, before: [Char], after: [Char], keys: [Char]) -> [Char] {

@@ -1,7 +1,9 @@
 // One mistyped digit never gets past `iban` or `luhn`. This is only here to be proved.
-import ./characters { all_storable }
-import ./checks { Check }
-import ./passing { covered, is_digit, is_in_range, luhn_total, satisfies, written_number }
+import ../characters { all_storable }
+import ../checks { Check }
+import ../specs/check_passing {
+  covered, is_digit, is_in_range, luhn_total, satisfies, written_number,
+}
 
 // The two have different digits at `at`, and are otherwise the same.
 spec fn is_typo(right: [Char], wrong: [Char], at: Int) -> Bool {

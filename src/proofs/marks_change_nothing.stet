@@ -1,7 +1,7 @@
 // Invisible marks change nothing about a paste. The program never calls this: it's here to be
 // proved.
-import ./characters { unmarked }
-import ./entry { Entry }
+import ../characters { unmarked }
+import ../entry { Entry }
 
 // Pastes two texts that differ only in their marks, and compares the outcomes and the entries.
 pub fn marks_change_nothing(entry: Entry, text: [Char], marked: [Char]) -> Bool {

@@ -1,11 +1,11 @@
 // What labels may change. The program never calls this: it's here to be proved.
-import ./characters { cleaned, is_blank, unmarked }
-import ./copying { ends_change_nothing }
-import ./entry { Entry }
-import ./field { Field, beginning_has_room, fitting_value_is_held }
-import ./labels { Label, is_label_until, label_size, pasted_number }
-import ./meaning { goes_in }
-import ./unchecked { Edit }
+import ../characters { cleaned, is_blank, unmarked }
+import ./display_pastes_back { ends_change_nothing }
+import ../entry { Entry }
+import ../field { Field, beginning_has_room, fitting_value_is_held }
+import ../labels { Label, is_label_until, label_size, pasted_number }
+import ../specs/action_effects { goes_in }
+import ./checks_only_change_status { Edit }
 
 pub proof fn no_entry_begins_with_label(entry: Entry, label: Label) {
   require entry.field.labels.has(label) and entry.view.layout.status != :mismatch

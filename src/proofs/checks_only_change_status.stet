@@ -1,8 +1,8 @@
 // Checks change nothing but whether an entry is called complete. That's so in the empty field, and
 // each edit or move keeps it so. The program never calls this: it's here to be proved.
-import ./entry { Entry }
-import ./field { Field, View }
-import ./labels { pasted_number }
+import ../entry { Entry }
+import ../field { Field, View }
+import ../labels { pasted_number }
 
 // The fields have the same masks and labels, and the first has no checks.
 spec fn only_adds_checks(plain: Field, checked: Field) -> Bool {

@@ -1,6 +1,6 @@
 // What the symbols of a written mask mean. These definitions are only used in claims, and share
 // nothing with the parser.
-import ./mask { Step }
+import ../mask { Step }
 
 pub spec fn is_place(symbol: Char) -> Bool { symbol is 'A' | '9' | 'X' }
 pub spec fn is_separator(symbol: Char) -> Bool { symbol is not 'A' | '9' | 'X' | '[' | ']' }
