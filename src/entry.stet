@@ -3,9 +3,10 @@
 must only panic explicitly
 
 import ./characters { all_storable, bare, is_letter_or_digit, is_storable, trim, without_marks }
-import ./field { Field, Refusal, View, beginning_has_room }
+import ./field { Field, Refusal, View }
 import ./grouping { moves_separator, shows_separators }
 import ./labels { pasted_number, without_label }
+import ./lemmas/fields { beginning_has_room }
 
 pub type Entry {
   pub readonly field: Field,

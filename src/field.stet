@@ -3,11 +3,11 @@ import ./characters { all_storable, bare, is_storable }
 import ./checks { Check }
 import ./labels { Label }
 import ./layout { Layout, Status, displayed, lay_out }
+import ./lemmas/fields { fitting_value_is_held }
+import ./lemmas/masks { beginning_is_held, only_kind_matters }
 import ./mask { Mask }
-import ./specs/mask_matching {
-  beginning_is_held, begins, fills, has_next_place, head_begins, only_kind_matters,
-}
 import ./specs/check_passing { is_in_range, passes }
+import ./specs/mask_matching { begins, fills, has_next_place }
 
 // A mask has one of these for each of its prefixes. The default mask's prefix is empty.
 pub data Choice { prefix: List<Char>, mask_number: Int, mask: Mask }
@@ -320,28 +320,4 @@ pub fn Field.has_room(self, head: [Char], size: Int) -> Bool {
   }
 
   @choices.any(choice => choice.is_ahead_of(head) and size <= choice.mask.capacity())
-}
-
-pub proof fn fitting_value_is_held(field: Field, value: [Char]) {
-  claim if field.fits(value) { all_storable(value) and field.can_hold(value, value.size) }
-
-  prove every choice in field.choices {
-    if begins(choice.mask, value, 0, 0) {
-      all_storable(value) and value.size <= choice.mask.capacity()
-    }
-  } by {
-    if begins(choice.mask, value, 0, 0) { beginning_is_held(choice.mask, value, 0, 0) }
-  }
-}
-
-pub proof fn beginning_has_room(field: Field, head: [Char], tail: [Char]) {
-  require field.fits(head + tail)
-  claim field.can_hold(head, head.size + tail.size)
-
-  fitting_value_is_held(field, head + tail)
-  prove every choice in field.choices {
-    if field.leads_to(choice, head + tail) { field.leads_to(choice, head) }
-  } by {
-    if begins(choice.mask, head + tail, 0, 0) { head_begins(choice.mask, head, tail, 0, 0) }
-  }
 }

@@ -2,8 +2,8 @@
 must only panic explicitly
 
 import ./characters { all_storable, bare, is_storable }
-import ./specs/mask_matching { begins, fills, spells }
 import ./mask { Mask, Step }
+import ./specs/mask_matching { begins, fills, spells }
 
 pub type Status =
   | complete    // the value fills the mask, using each optional part wholly or not at all

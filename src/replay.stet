@@ -4,8 +4,8 @@ import ./characters { code_of }
 import ./entry { Entry, Outcome }
 import ./field { Field }
 import ./mask { cursor_mark }
-import ./specs/action_effects { has_sides, is_effect, typed }
 import ./script { Action }
+import ./specs/action_effects { has_sides, is_effect, typed }
 
 const headings: List<Text> = ["edit", "display", "cursor", "value", "mask", "status"]
 

@@ -1,12 +1,14 @@
-// What the user sees can be pasted back. The program never calls this: it's here to be proved.
+// What the user sees can be pasted back.
 import ../characters {
-  all_storable, bare, is_blank, is_letter_or_digit, is_mark, is_storable, trim, trimmed, unmarked,
+  all_storable, bare, is_letter_or_digit, is_mark, is_storable, trim, trimmed, unmarked,
 }
 import ../entry { Entry }
-import ../field { Field, beginning_has_room }
+import ../field { Field }
 import ../grouping { shows_separators }
 import ../labels { is_label_until, label_size, pasted_number }
 import ../layout { displayed }
+import ../lemmas/fields { beginning_has_room }
+import ../lemmas/pastes { trimming_changes_nothing }
 import ../mask { Mask }
 
 // Copies an entry's display, with or without the spaces at its ends, and pastes it into the same
@@ -72,41 +74,6 @@ proof fn display_is_entered(field: Field, value: [Char]) {
   prove bare(display) == value
   prove every char in display { is_storable(char) != field.is_filler(char) }
   prove every char in display { is_letter_or_digit(char) == is_storable(char) }
-}
-
-// A paste means the same without any whitespace and separators at its ends.
-pub proof fn ends_change_nothing(
-  field: Field,
-  display: [Char],
-  text: [Char],
-  from: Int,
-  to: Int,
-  start: Int,
-) {
-  require 0 <= from <= to <= text.size
-  require every char in text[..from] { field.is_filler(char) }
-  require every char in text[to..] { field.is_filler(char) }
-  claim field.entered(text[from..to]) == field.entered(text)
-  claim if shows_separators(display, text, start) {
-    shows_separators(display, text[from..to], start)
-  }
-
-  prove text == text[..from] + text[from..to] + text[to..]
-  prove every char in text[..from] { not is_letter_or_digit(char) }
-  prove every at in 0..to - from {
-    text[from..to][..at].count(is_letter_or_digit) == text[..from + at].count(is_letter_or_digit)
-  } by {
-    prove text[..from + at] == text[..from] + text[from..to][..at]
-  }
-}
-
-proof fn trimming_changes_nothing(field: Field, display: [Char], text: [Char]) {
-  claim field.entered(trimmed(text)) == field.entered(text)
-  claim if shows_separators(display, text, 0) { shows_separators(display, trimmed(text), 0) }
-
-  first = text.find_where(char => not is_blank(char)) else 0
-  last = text.find_last_where(char => not is_blank(char)) else -1
-  ends_change_nothing(field, display, text, first, last + 1, 0)
 }
 
 spec fn has_own_separators(mask: Mask, display: [Char]) -> Bool {

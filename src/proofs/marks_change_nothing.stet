@@ -1,5 +1,4 @@
-// Invisible marks change nothing about a paste. The program never calls this: it's here to be
-// proved.
+// Invisible marks change nothing about a paste.
 import ../characters { unmarked }
 import ../entry { Entry }
 

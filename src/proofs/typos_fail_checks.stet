@@ -1,4 +1,4 @@
-// One mistyped digit never gets past `iban` or `luhn`. This is only here to be proved.
+// One mistyped digit never gets past `iban` or `luhn`.
 import ../characters { all_storable }
 import ../checks { Check }
 import ../specs/check_passing {

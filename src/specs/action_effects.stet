@@ -1,9 +1,9 @@
 // What each action of a script does to an entry. These definitions are only used in claims.
 import ../entry { Entry }
 import ../field { Field }
-import ../grouping { shows_separators }
 import ../labels { pasted_number }
 import ../script { Action }
+import ./paste_acceptance { goes_in }
 
 // Returns what's before the cursor once each key has been pressed in turn.
 pub spec fn typed(field: Field, before: [Char], after: [Char], keys: [Char]) -> [Char] {
@@ -22,14 +22,6 @@ spec fn is_moved(start: Entry, end: Entry, position: Int) -> Bool {
   end.value == start.value
     and end.view == start.view
     and end.cursor == max(0, min(position, start.view.layout.display.size))
-}
-
-pub spec fn goes_in(entry: Entry, number: [Char]) -> Bool {
-  entered = entry.field.entered(number)
-  whole = entry.before_cursor() + entered + entry.after_cursor()
-  entered.size > 0
-    and entry.field.fits(whole)
-    and shows_separators(entry.field.display_of(whole), number, entry.before_cursor().size)
 }
 
 pub spec fn is_effect(action: Action, start: Entry, end: Entry) -> Bool {
