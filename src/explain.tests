@@ -57,7 +57,7 @@ table Condition | words: Str {
 }
 
 // Makes a field of the lines that it accepts.
-fn field_with(lines: [(Pattern, Condition)]) -> Field {
+fn field_of_accepted(lines: [(Pattern, Condition)]) -> Field {
   var text = "", field = Field.new()
   for (pattern, condition) in lines {
     longer = text + "mask {pattern.text} {condition.words}\n"
@@ -91,7 +91,7 @@ fn names(sentence: Str, value: Str) -> Bool {
 test "each mask is said to take just the entries that choose it" (
   lines: [(Pattern, Condition); 4],
 ) {
-  field = field_with(lines)
+  field = field_of_accepted(lines)
   sentences = explained(field, "used for")
   for value in helpers.all_texts("129BZ", 3) {
     is_named = sentences.any(sentence => names(sentence, value))
@@ -136,7 +136,7 @@ fn sizes_in(sentence: Str) -> List<Int> {
 }
 
 test "each mask's sizes are those of its complete entries" (lines: [(Pattern, Condition); 4]) {
-  field = field_with(lines)
+  field = field_of_accepted(lines)
   sentences = explained(field, "complete at")
   var sizes = List.filled(sentences.size, Set<Int>())
   for value in helpers.all_texts("129BZ", 4) {

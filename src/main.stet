@@ -18,6 +18,7 @@ Command is cli.Cli
 
 table Trouble | exit_code: u8 {
   invalid     | 1
+  misused     | 2
   unreadable  | 2
   unwritable  | 3
 }
@@ -73,7 +74,7 @@ fn run(command: Command) {
     }
     :replay(field_name, script_name) => {
       if is_standard_input(field_name) and is_standard_input(script_name) {
-        fail Failure { trouble: :unreadable, message: "only one file can be standard input" }
+        fail Failure { trouble: :misused, message: "only one file can be standard input" }
       }
 
       field = read_field(field_name)

@@ -68,7 +68,7 @@ pub fn format(mask: Str, value: Str) -> (Text, Text) {
   (display + value[used..], status)
 }
 
-fn number_in(word: Str) -> Int { word.to_int() else panic("not a number") }
+fn parse_integer(word: Str) -> Int { word.to_int() else panic("not a number") }
 
 fn is_iban(text: Str) -> Bool {
   if text.size < 5 or text[2..4].to_int() is not some(2..=98) { return false }
@@ -77,14 +77,14 @@ fn is_iban(text: Str) -> Bool {
     written = written.replace("{letter}", "{10 + at}")
   }
 
-  for digit in written.chars { remainder = number_in("{remainder}{digit}") % 97 }
+  for digit in written.chars { remainder = parse_integer("{remainder}{digit}") % 97 }
   remainder == 1
 }
 
 // A check is kept as it's written, as in "luhn from 2".
 fn number_after(keyword: Str, check: Str) -> Int? {
   words = check.words().list()
-  number_in(words[(try words.find(keyword)) + 1])
+  parse_integer(words[(try words.find(keyword)) + 1])
 }
 
 fn covered(check: Str, value: Str) -> Text {
@@ -102,7 +102,7 @@ pub fn passes(check: Str, value: Str) -> Bool {
   if text == "" { return true }
   if check.starts_with("iban") { return is_iban(text) }
   if text.bytes.any(char => char.is_letter()) { return false }
-  var digits = text.chars.map(digit => number_in("{digit}")), sum = 0
+  var digits = text.chars.map(digit => parse_integer("{digit}")), sum = 0
   if number_after("mod", check) is some(modulus) {
     var weights =
       check.cut_text("mod").0.repeat(text.size).words().filter_map(word => word.to_int())
@@ -272,8 +272,9 @@ pub fn Model.delete(edit self) -> Text {
 pub fn Model.move_to(edit self, position: Int) { @cursor = position.clamp(0, @end()) }
 
 // Returns a replay's row, without its padding.
-pub fn Model.row(self, label: Str, note: Str = "") -> Text {
+pub fn Model.row(self, edit_name: Str, note: Str = "") -> Text {
   (left, right) = @sides()
   picture = @show(@value)
-  "{label} \"{left}|{right}\" {@cursor} \"{@value}\" {picture.mask} {picture.status} {note}".trim()
+  display = "{left}|{right}"
+  "{edit_name} \"{display}\" {@cursor} \"{@value}\" {picture.mask} {picture.status} {note}".trim()
 }

@@ -27,7 +27,7 @@ fn row(cells: [Text], widths: [Int]) -> Text {
   "{line.trim_end()}\n"
 }
 
-fn cells(label: Str, outcome: Outcome, entry: Entry) -> List<Text> {
+fn cells(edit_name: Str, outcome: Outcome, entry: Entry) -> List<Text> {
   layout = entry.view.layout
   display = layout.display[..entry.cursor] + [cursor_mark] + layout.display[entry.cursor..]
   note = match outcome {
@@ -37,7 +37,7 @@ fn cells(label: Str, outcome: Outcome, entry: Entry) -> List<Text> {
   }
 
   [
-    label,
+    edit_name,
     "\"{Text.from_chars(display)}\"",
     "{entry.cursor}",
     "\"{Text.from_chars(entry.value)}\"",
@@ -82,13 +82,13 @@ fn perform<E>(edit entry: Entry, action: Action, report: fn(List<Text>) fails E)
         has_sides(entry, before[..before.size - done], after)
       }
 
-      (label, outcome) = if action is :delete(_) {
+      (edit_name, outcome) = if action is :delete(_) {
         ("delete", entry.delete())
       } else {
         ("backspace", entry.backspace())
       }
 
-      report(cells(label, outcome, entry))
+      report(cells(edit_name, outcome, entry))
       if outcome is :skipped { break }  // Every further press would do nothing too.
     }
     :left(presses) => report(move(edit entry, "left {presses}", entry.cursor - presses))
@@ -100,9 +100,9 @@ fn perform<E>(edit entry: Entry, action: Action, report: fn(List<Text>) fails E)
   }
 }
 
-fn move(edit entry: Entry, label: Str, position: Int) -> List<Text> {
+fn move(edit entry: Entry, edit_name: Str, position: Int) -> List<Text> {
   entry.move_to(position)
-  cells(label, :done, entry)
+  cells(edit_name, :done, entry)
 }
 
 pub fn play<E>(field: Field, actions: [Action], print: fn(Str) fails E) {

@@ -101,7 +101,9 @@ type Edit =
 // A script, and the rows that the model expects of it.
 type Session { model: Model, lines: List<Text> = [], rows: List<Text> = [] }
 
-fn Session.report(edit self, label: Str, note: Str = "") { @rows.push(@model.row(label, note)) }
+fn Session.report(edit self, edit_name: Str, note: Str = "") {
+  @rows.push(@model.row(edit_name, note))
+}
 
 fn Session.press(edit self, press: Press, count: Int) {
   if press is :left | :right {
@@ -162,7 +164,7 @@ fn Session.apply(edit self, change: Edit) {
 }
 
 // Returns a field file and its rules, without the prefixes and checks that it would be refused for.
-fn field_with(
+fn field_text_and_rules(
   masks: [(Str, Pattern?)],
   check_lines: [(Slot, CheckLine)] = [],
 ) -> (Text, List<Rule>) {
@@ -210,7 +212,7 @@ fn modeled(
   edits: [Edit],
   names: [Name] = [],
 ) -> (Text, Session) {
-  (field_text, rules) = field_with(
+  (field_text, rules) = field_text_and_rules(
     [("12 2A1", masks[2]), ("", masks[0]), ("1", masks[1]), ("AB", masks[3]), ("B", :long)],
     checks,
   )
@@ -315,7 +317,7 @@ test "a long paste goes in whole, or is refused whole" {
   expect replayed(mask, "paste {text}7") == [`paste "|" 0 "" 1 incomplete (refused: too long)`]
 }
 
-test "a paste never becomes a different number" {
+test "a paste is refused if the display would move one of its separators" {
   (mask, text) = each(
     ("[99[9[9[9[9]]]]-]999999[9[9[9[9]]]]/9999", "19-2000145399/0800"),
     ("99-9999-9999999-99[9]", "01-0902-068389-000"),
@@ -330,7 +332,7 @@ test "a printed display can be pasted back" (
   keys: [Character; 12],
   names: [Name?; 3],
 ) {
-  (plain_field, rules) = field_with([("", masks[0]), ("1 AB", masks[1])])
+  (plain_field, rules) = field_text_and_rules([("", masks[0]), ("1 AB", masks[1])])
   field_text = with_labels(plain_field, allowed_labels(rules, names.filter_map(name => name)))
   for typed_row in replayed(field_text, "type {keys.map(key => key.text).join("")}") {
     display = typed_row.split('"').list()[1]
