@@ -1,3 +1,4 @@
+import ./helpers { mistake_in }
 import ./lines { InvalidLine }
 
 test "each prefix becomes a choice" {
@@ -32,10 +33,7 @@ test "a mistake is named with its line" {
     ("mask AA when DE de", `the prefix "DE" is already used`),
     ("mask AA9 when DE, AT", `nothing that starts with "DE," fits this mask`),
   )
-
-  var found: InvalidLine? = none
-  _ = parse("mask 9\n{line}") catch InvalidLine(invalid) { found = invalid }
-  expect found == InvalidLine { number: 2, message }
+  expect mistake_in("mask 9\n{line}") == InvalidLine { number: 2, message }
 }
 
 expect parse("# nothing yet\n") fails NoMasks {}
@@ -93,11 +91,6 @@ test "a check belongs to the nearest mask above it, and masks keep their numbers
   expect field.checks_of(2).is_empty()
   expect field.checks_of(3)
     == [Check { method: :luhn, to: 3 }, Check { method: :weights([1], 2), to: 1 }]
-}
-
-fn mistake_in(text: Str) -> InvalidLine? {
-  _ = parse(text) catch InvalidLine(invalid) { return invalid }
-  none
 }
 
 fn expect_refused(check: Str, message: Str) {

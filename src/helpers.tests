@@ -1,4 +1,6 @@
 import ./field { Choice, Field }
+import ./field_file
+import ./lines { InvalidLine }
 import ./mask { Mask }
 
 // Makes a field from pairs of a prefix and a mask.
@@ -9,6 +11,17 @@ pub fn field_of(masks: [(Str, Str)]) -> Field {
   }
 
   field
+}
+
+// Returns the line that a field file is refused for, if there is one.
+pub fn mistake_in(text: Str) -> InvalidLine? {
+  _ = field_file.parse(text) catch InvalidLine(invalid) { return invalid }
+  none
+}
+
+// Returns the rows under a replay's headings, without their padding.
+pub fn rows_in(printed: Str) -> List<Text> {
+  printed.lines()[1..].map(row => row.words().list().join(" "))
 }
 
 // Returns every text of up to `max_size` of these characters.

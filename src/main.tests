@@ -1,5 +1,6 @@
 // These tests run the real main on a simulated machine.
 import server/scenarios { CommandResult, run_command, write_file }
+import ./helpers { rows_in }
 
 const account = "mask AA99 9999[ 99] when DE AT\nmask 99-99-99\n"
 
@@ -141,6 +142,19 @@ test "every example field can be explained, and every example script replayed" w
   )
 }
 
+fn example_rows(name: Str, script: Str) -> List<Text> {
+  outcome = run_command("replay examples/{name}.field -", input: script)
+  expect (outcome.exit_code, outcome.stderr) == (0, "")
+  rows_in(outcome.stdout)
+}
+
+// Returns the row for a paste that leaves this display, with the cursor at its end.
+fn pasted_row(display: Str, mask_number: Int, status: Str) -> Text {
+  "paste \"{display}|\" {display.size} \"{value_in(display)}\" {mask_number} {status}"
+}
+
+fn value_in(display: Str) -> Text { display.replace(" ", "").replace("-", "") }
+
 test "the example fields take whole account numbers, and no more" with scenarios {
   (name, account_number, mask_number) = each(
     ("account", "DE89 3704 0044 0532 0130 00", 1),
@@ -149,50 +163,39 @@ test "the example fields take whole account numbers, and no more" with scenarios
     ("account", "NO93 8601 1117 947", 3),
     ("sort-code", "60-16-13 31926819", 1),
   )
-  value = account_number.replace(" ", "").replace("-", "")
+  value = value_in(account_number)
   with_examples(() => {
-    input = "paste {value}0\npaste {value}"
-    rows = run_command("replay examples/{name}.field -", input: input).stdout.lines()
-    expect rows[1].ends_with("(refused: too long)")
-    expect rows[2].words().list().join(" ")
-      == "paste \"{account_number}|\" {account_number.size} \"{value}\" {mask_number} complete"
+    rows = example_rows(name, "paste {value}0\npaste {value}")
+    expect rows[0].ends_with("(refused: too long)")
+    expect rows[1] == pasted_row(account_number, mask_number, "complete")
   })
 }
 
 test "the example fields take a line that's copied from an invoice" with scenarios {
-  (name, label, account_number) = each(
-    ("account", "IBAN: ", "DE89 3704 0044 0532 0130 00"),
-    ("account", "iban\u{a0}: ", "NO93 8601 1117 947"),
-    ("account", "Account ", "GB29 NWBK 6016 1331 9268 19"),
-    ("sort-code", "Account ", "60-16-13 31926819"),
+  (name, label, account_number, mask_number) = each(
+    ("account", "IBAN: ", "DE89 3704 0044 0532 0130 00", 1),
+    ("account", "iban\u{a0}: ", "NO93 8601 1117 947", 3),
+    ("account", "Account ", "GB29 NWBK 6016 1331 9268 19", 2),
+    ("sort-code", "Account ", "60-16-13 31926819", 1),
   )
   with_examples(() => {
-    outcome = run_command("replay examples/{name}.field -", input: "paste {label}{account_number}")
-    expect outcome.stdout.contains("\"{account_number}|\"")
-    expect outcome.stdout.ends_with("  complete\n")
+    expect example_rows(name, "paste {label}{account_number}")
+      == [pasted_row(account_number, mask_number, "complete")]
   })
 }
 
 test "the example account field notices a mistyped IBAN from each country" with scenarios {
-  (mistyped, check_number) = each(
-    ("DE89 3704 0044 0532 0130 01", 1),
-    ("GB28 NWBK 6016 1331 9268 19", 1),
-    ("IE29 AIBK 9311 5212 3456 87", 1),
-    ("NO93 8601 1117 948", 1),
-    ("NO66 8601 1117 948", 2),
+  (mistyped, mask_number, check_number) = each(
+    ("DE89 3704 0044 0532 0130 01", 1, 1),
+    ("GB28 NWBK 6016 1331 9268 19", 2, 1),
+    ("IE29 AIBK 9311 5212 3456 87", 2, 1),
+    ("NO93 8601 1117 948", 3, 1),
+    ("NO66 8601 1117 948", 3, 2),
   )
   with_examples(() => {
-    outcome = run_command("replay examples/account.field -", input: "paste {mistyped}")
-    expect outcome.stdout.contains("\"{mistyped}|\"")
-    expect outcome.stdout.ends_with("  fails check {check_number}\n")
+    expect example_rows("account", "paste {mistyped}")
+      == [pasted_row(mistyped, mask_number, "fails check {check_number}")]
   })
-}
-
-// Returns the rows under the headings, without their padding.
-fn example_rows(name: Str, script: Str) -> List<Text> {
-  outcome = run_command("replay examples/{name}.field -", input: script)
-  expect (outcome.exit_code, outcome.stderr) == (0, "")
-  outcome.stdout.lines()[1..].map(row => row.words().list().join(" "))
 }
 
 test "an IBAN from another country leaves the example account field empty" with scenarios {

@@ -1,5 +1,5 @@
 import ./field_file
-import ./lines { InvalidLine }
+import ./helpers { mistake_in, rows_in }
 import ./model { Model, Rule }
 import ./script
 
@@ -194,14 +194,14 @@ fn with_labels(field_text: Str, labels: [Text]) -> Text {
   field_text + labels.map(label => "\nlabel {label}").join("")
 }
 
-// Returns the rows under the headings, without their padding.
-fn replayed(field_text: Str, script_text: Str) -> List<Text> {
-  var rows = List<Text>()
-  play(field_file.parse(field_text), script.parse(script_text), line => {
-    rows.push(line.words().list().join(" "))
-  })
+fn printed_replay(field_text: Str, script_text: Str) -> Text {
+  var printed = ""
+  play(field_file.parse(field_text), script.parse(script_text), line => printed.add(line))
+  printed
+}
 
-  rows[1..]
+fn replayed(field_text: Str, script_text: Str) -> List<Text> {
+  rows_in(printed_replay(field_text, script_text))
 }
 
 // Returns a field file, without the labels that it would be refused for, and the model's session in
@@ -271,14 +271,12 @@ test "a field is refused for the first label that the model doesn't allow" (
 ) {
   (plain_field, session) = modeled(masks, [], [])
   text = with_labels("label {above.text}\n{plain_field}", below.map(name => Text(name.text)))
-  mistake = text.lines().find_where(line => {
+  first_refused = text.lines().find_where(line => {
     line.strip_prefix("label ") is some(label)
       and not model.allows_label(session.model.rules, label)
   })
 
-  var found: Int? = none
-  _ = field_file.parse(text) catch InvalidLine(invalid) { found = invalid.number - 1 }
-  expect found == mistake
+  expect mistake_in(text)?.number == first_refused.map(at => at + 1)
 }
 
 table Mark      | char: Char {
@@ -343,9 +341,7 @@ test "a printed display can be pasted back" (
 }
 
 test "columns line up when a separator is wide, or takes several bytes" {
-  var printed = ""
-  play(field_file.parse("mask €9－9－9"), script.parse("type 12"), line => printed.add(line))
-  expect printed == """
+  expect printed_replay("mask €9－9－9", "type 12") == """
     edit         display      cursor  value  mask  status
     type 1       "€1－|"      3       "1"    1     incomplete
     type 2       "€1－2－|"   5       "12"   1     incomplete
@@ -356,7 +352,7 @@ test "columns line up when a separator is wide, or takes several bytes" {
 test "a field is refused if a display could begin with its label" {
   mask =
     each("XXX XXX", "AAA 999", "AAA:999", "AAA : 999", "[9] AAA 99", "AAA 99\ncheck luhn from 4")
-  expect field_file.parse("label Ref\nmask {mask}") fails InvalidLine { number: 1, .. }
+  expect mistake_in("label Ref\nmask {mask}")?.number == 1
 }
 
 test "a label is left out even where it could be part of the value" {
@@ -372,7 +368,7 @@ test "only the seven marks are left out, and only of a paste" {
   mark = each(Mark.all).char
   expect replayed("mask 99", "paste {mark} {mark}") == [`paste "|" 0 "" 1 incomplete (no change)`]
   expect replayed("mask 99", "type {mark}") == ["type {code_of(mark)} {refused}"]
-  expect field_file.parse("mask 9{mark}9") fails InvalidLine { number: 1, .. }
+  expect mistake_in("mask 9{mark}9")?.number == 1
   others =
     "\u{ad}\u{61c}\u{180e}\u{200c}\u{200d}\u{202b}\u{202d}\u{202e}\u{2061}\u{2066}\u{2069}\u{fe0f}"
   for other in others.chars {
