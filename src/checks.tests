@@ -1,5 +1,5 @@
 import ./field_file
-import ./model
+import ./tests/support/model
 
 fn Check.takes(self, value: Str) -> Bool { @accepts(value.replace(" ", "").char_list()) }
 

@@ -1,4 +1,4 @@
-import ./helpers { field_of }
+import ./tests/support/helpers { field_of }
 
 fn card() -> Entry {
   Entry(field_of([("", "9999 9999 9999 9999"), ("37", "9999-999999-99999")]))

@@ -1,6 +1,6 @@
 import ./field_file
-import ./helpers
-import ./model
+import ./tests/support/helpers
+import ./tests/support/model
 
 fn sizes_of(source: Str) -> Text { describe_sizes(complete_sizes(Mask.parse(source), [])) }
 

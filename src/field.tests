@@ -1,5 +1,5 @@
 import ./field_file
-import ./helpers { field_of }
+import ./tests/support/helpers { field_of }
 import ./layout { Status }
 
 fn Field.shown(self, value: Str) -> (Text, Status, Int?) {

@@ -1,4 +1,4 @@
-import ./helpers { mistake_in }
+import ./tests/support/helpers { mistake_in }
 import ./lines { InvalidLine }
 
 test "each prefix becomes a choice" {

@@ -1,5 +1,5 @@
-import ./helpers
-import ./model
+import ./tests/support/helpers
+import ./tests/support/model
 
 fn shown(source: Str, value: Str) -> (Text, Status) {
   layout = lay_out(Mask.parse(source), value.char_list())

@@ -1,6 +1,6 @@
 // These tests run the real main on a simulated machine.
 import server/scenarios { CommandResult, run_command, write_file }
-import ./helpers { rows_in }
+import ./tests/support/helpers { rows_in }
 
 const account = "mask AA99 9999[ 99] when DE AT\nmask 99-99-99\n"
 

@@ -1,6 +1,6 @@
 import unicode
-import ./helpers
-import ./model
+import ./tests/support/helpers
+import ./tests/support/model
 
 fn complaint(source: Str) -> Text {
   _ = Mask.parse(source) catch invalid { return invalid.message() }

@@ -1,7 +1,10 @@
-import ./field { Choice, Field }
-import ./field_file
-import ./lines { InvalidLine }
-import ./mask { Mask }
+// Helpers for the tests that call the modules directly.
+import ../../field { Choice, Field }
+import ../../field_file
+import ../../lines { InvalidLine }
+import ../../mask { Mask }
+import ../../replay
+import ../../script
 
 // Makes a field from pairs of a prefix and a mask.
 pub fn field_of(masks: [(Str, Str)]) -> Field {
@@ -22,6 +25,16 @@ pub fn mistake_in(text: Str) -> InvalidLine? {
 // Returns the rows under a replay's headings, without their padding.
 pub fn rows_in(printed: Str) -> List<Text> {
   printed.lines()[1..].map(row => row.words().list().join(" "))
+}
+
+pub fn printed_replay(field_text: Str, script_text: Str) -> Text {
+  var printed = ""
+  replay.play(field_file.parse(field_text), script.parse(script_text), line => printed.add(line))
+  printed
+}
+
+pub fn replayed(field_text: Str, script_text: Str) -> List<Text> {
+  rows_in(printed_replay(field_text, script_text))
 }
 
 // Returns every text of up to `max_size` of these characters.
