@@ -84,7 +84,7 @@ fn run(command: Command) {
   }
 }
 
-fn main() -> u8 {
+pub fn main() -> u8 {
   command = cli.read<Command>("masks") catch e { return cli.report(e) }
   run(command) catch failure {
     return io.report(failure.trouble.exit_code, "masks: {system.unquoted_line(failure.message)}")
