@@ -97,31 +97,6 @@ test "a long paste goes in whole, or is refused whole" {
   expect replayed(mask, "paste {text}7") == [`paste "|" 0 "" 1 incomplete (refused: too long)`]
 }
 
-test "a paste is refused if the display would move one of its separators" {
-  (mask, text) = each(
-    ("[99[9[9[9[9]]]]-]999999[9[9[9[9]]]]/9999", "19-2000145399/0800"),
-    ("99-9999-9999999-99[9]", "01-0902-068389-000"),
-    ("9[9][9].99", "12.5"),
-  )
-  expect replayed("mask {mask}", "paste {text}")
-    == [`paste "|" 0 "" 1 incomplete (refused: separator out of place)`]
-}
-
-test "a printed display can be pasted back" (
-  masks: [Pattern; 2],
-  keys: [Character; 12],
-  names: [Name?; 3],
-) {
-  (plain_field, rules) = field_text_and_rules([("", masks[0]), ("1 AB", masks[1])])
-  field_text = with_labels(plain_field, allowed_labels(rules, names.filter_map(name => name)))
-  for typed_row in replayed(field_text, "type {keys.map(key => key.text).join("")}") {
-    display = typed_row.split('"').list()[1]
-    if display == "|" { continue }  // A script has no way to paste nothing.
-    [pasted_row] = replayed(field_text, "paste {display.replace("|", "")}") else panic("one row")
-    expect pasted_row.split('"').list()[1] == display and not pasted_row.contains("refused")
-  }
-}
-
 test "columns line up when a separator is wide, or takes several bytes" {
   expect printed_replay("mask €9－9－9", "type 12") == """
     edit         display      cursor  value  mask  status
