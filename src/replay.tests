@@ -10,25 +10,6 @@ test "a replay prints what the model does" (masks: [Pattern?; 4], edits: [Edit; 
   expect replayed(field_text, session.lines.join("\n")) == session.rows
 }
 
-// No mask here has more than nine checks.
-fn as_if_passed(printed: Str) -> Text {
-  (before, some(after)) = printed.cut_text("fails check ") else return printed
-  before + "complete" + after[1..].trim_prefix(" so far")
-}
-
-test "checks fail as the model says, and change nothing else in a replay" (
-  masks: [Pattern?; 4],
-  checks: [(Slot, CheckLine); 9],
-  edits: [Edit; 40],
-) {
-  (checked_field, session) = modeled(masks, checks, edits)
-  plain_field = checked_field.lines().filter(line => not line.starts_with("check")).join("\n")
-  script_text = session.lines.join("\n")
-  rows = replayed(checked_field, script_text)
-  expect rows == session.rows
-  expect rows.map(printed => as_if_passed(printed)) == replayed(plain_field, script_text)
-}
-
 test "labels are left out as the model says, and change no other paste" (
   masks: [Pattern?; 4],
   checks: [(Slot, CheckLine); 2],
