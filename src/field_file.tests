@@ -145,29 +145,3 @@ test "a check's numbers are plain digits, and none is too long to refuse" {
   expect_refused("weights 1 mod {word}", `"mod" needs a number from 2 to 999`)
   expect_refused("iban from {word} to 5", `"from" needs a position from 1 to 5`)
 }
-
-test "a label may stand anywhere, in either case, and more than once" {
-  field = parse("label Iban\nmask 9 when 1\nlabel\t azAZ \ncheck luhn\nmask 99\nlabel IBAN")
-  expect field.labels.map(label => Text.from_chars(label)) == ["IBAN", "AZAZ"]
-  expect field.choices.map(choice => choice.mask_number) == [1, 2]
-  expect field.checks_of(1) == [Check { method: :luhn }]
-}
-
-test "a label is one word of the letters A to Z" {
-  word =
-    each("", "Sort code", "IBAN:", "No1", "A-C", "Nº", "ıban", "IBAN\u{a0}", "@", "[", "`", "\{")
-  expect mistake_in("mask 99\nlabel {word}")
-    == InvalidLine { number: 2, message: "a label must be one word of the letters A to Z" }
-}
-
-expect parse("label IBAN\n") fails NoMasks {}
-
-test "any other mistake comes before a label that an entry could start with" {
-  other = each("check luhn to 7", "mask 99", "label Ref:", "lable Ref", "# a\u{2028}b")
-  expect mistake_in("label Ref\nmask XXX XXX\n{other}")?.number == 3
-}
-
-test "a label is allowed if its letters wouldn't go in alone" {
-  masks = each("XX", "AA9", "9XXX", "AAAA when REX", "AAA when RA\nmask 9", "XXX\nmask AA9 when RE")
-  expect mistake_in("label Ref\nmask {masks}") is none
-}

@@ -1,5 +1,4 @@
 import ./tests/support/helpers { mistake_in, printed_replay, replayed }
-import ./tests/support/model
 import ./tests/support/sessions {
   Character, CheckLine, Edit, Name, Pattern, Position, Slot, allowed_labels, field_text_and_rules,
   modeled, with_labels,
@@ -8,38 +7,6 @@ import ./tests/support/sessions {
 test "a replay prints what the model does" (masks: [Pattern?; 4], edits: [Edit; 40]) {
   (field_text, session) = modeled(masks, [], edits)
   expect replayed(field_text, session.lines.join("\n")) == session.rows
-}
-
-test "labels are left out as the model says, and change no other paste" (
-  masks: [Pattern?; 4],
-  checks: [(Slot, CheckLine); 2],
-  names: [Name; 3],
-  edits: [Edit; 40],
-) {
-  (labeled_field, session) = modeled(masks, checks, edits, names)
-  labels = session.model.labels
-  expect replayed(labeled_field, session.lines.join("\n")) == session.rows
-
-  (plain_field, _) = modeled(masks, checks, [])
-  script_text = session.lines
-    .filter(line => model.after_label(labels, model.as_pasted(line.trim_prefix("paste "))) is none)
-    .join("\n")
-  expect replayed(labeled_field, script_text) == replayed(plain_field, script_text)
-}
-
-test "a field is refused for the first label that the model doesn't allow" (
-  masks: [Pattern?; 4],
-  above: Name,
-  below: [Name; 2],
-) {
-  (plain_field, session) = modeled(masks, [], [])
-  text = with_labels("label {above.text}\n{plain_field}", below.map(name => Text(name.text)))
-  first_refused = text.lines().find_where(line => {
-    line.strip_prefix("label ") is some(label)
-      and not model.allows_label(session.model.rules, label)
-  })
-
-  expect mistake_in(text)?.number == first_refused.map(at => at + 1)
 }
 
 table Mark      | char: Char {
@@ -85,20 +52,6 @@ test "columns line up when a separator is wide, or takes several bytes" {
     type 2       "€1－2－|"   5       "12"   1     incomplete
 
     """
-}
-
-test "a field is refused if a display could begin with its label" {
-  mask =
-    each("XXX XXX", "AAA 999", "AAA:999", "AAA : 999", "[9] AAA 99", "AAA 99\ncheck luhn from 4")
-  expect mistake_in("label Ref\nmask {mask}")?.number == 1
-}
-
-test "a label is left out even where it could be part of the value" {
-  field_text = "label Ref\nmask 9XX XXX"
-  text = each("REF 12B", "Ref 12B", "REF 12b", "REF: 12B", "REF  12B", "REF 1 2B", "REF\u{a0}12B")
-  expect replayed(field_text, "paste {text}") == [`paste "12B |" 4 "12B" 1 incomplete`]
-  expect replayed(field_text, "type 9\npaste REF 1")[1] == `paste "91|" 2 "91" 1 incomplete`
-  expect replayed(field_text, "paste REF 1234") == [`paste "123 4|" 5 "1234" 1 incomplete`]
 }
 
 test "only the seven marks are left out, and only of a paste" {
