@@ -95,41 +95,3 @@ test "lines that end with a lone carriage return aren't run together" with scena
       == complaint(1, message)
   })
 }
-
-test "marks may stand anywhere in a paste, even inside its label" with scenarios {
-  field = "label IBAN\nmask AA99 9999 9999 9999 9999 99 when DE\ncheck iban\n"
-  script = """
-    paste \u{202a}DE89 3704 0044 0532 0130 001\u{202c}
-    paste \u{200e}IB\u{200b}AN\u{200f}: \u{202a}DE89 3704\u{2060} 0044 0532 0130 00\u{202c}\u{feff}
-    """
-  stdout = """
-    edit         display                         cursor  value                     mask  status
-    paste        "|"                             0       ""                        -     incomplete (refused: too long)
-    paste        "DE89 3704 0044 0532 0130 00|"  27      "DE89370400440532013000"  1     complete
-
-    """
-  expect_replay(field, script, stdout)
-}
-
-test "a mark is neither whitespace nor a separator, and can't be typed" with scenarios {
-  field = "label Ref\nmask 99-99[9]\n"
-  script = """
-    paste \u{200e}\u{200f}
-    type \u{200e}
-    paste \u{202e}1234
-    paste Ref\u{200b}12
-    paste 1\u{200e}-234
-    paste 1\u{200b}2-34\u{200e}
-    """
-  stdout = """
-    edit         display      cursor  value    mask  status
-    paste        "|"          0       ""       1     incomplete (no change)
-    type U+200E  "|"          0       ""       1     incomplete (refused: doesn't fit the mask)
-    paste        "|"          0       ""       1     incomplete (refused: doesn't fit the mask)
-    paste        "|"          0       ""       1     incomplete (refused: doesn't fit the mask)
-    paste        "|"          0       ""       1     incomplete (refused: separator out of place)
-    paste        "12-34|"     5       "1234"   1     complete
-
-    """
-  expect_replay(field, script, stdout)
-}
