@@ -1,6 +1,6 @@
 import ./field_file
-import ./tests/support/helpers { field_of }
 import ./layout { Status }
+import ./tests/support/helpers { field_of }
 
 fn Field.shown(self, value: Str) -> (Text, Status, Int?) {
   view = @view(value.char_list())

@@ -1,5 +1,5 @@
-import ./tests/support/helpers { mistake_in }
 import ./lines { InvalidLine }
+import ./tests/support/helpers { mistake_in }
 
 test "each prefix becomes a choice" {
   field = parse("# Accounts\nmask AA99 99   when de AT\n\nmask #99-99\n")

@@ -1,8 +1,8 @@
 // Lays a value out in a mask, which means deciding which optional parts it uses.
 must only panic explicitly
 
-import ./characters { all_storable, bare, is_storable }
-import ./mask { Mask, Step }
+import ./characters { all_storable, bare }
+import ./mask { Mask }
 import ./specs/mask_matching { begins, fills, spells }
 
 pub type Status =

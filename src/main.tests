@@ -1,6 +1,6 @@
 // These tests run the real main on a simulated machine.
 import server/scenarios { CommandResult, run_command, write_file }
-import ./tests/support/commands { account, complaint, expect_replay, with_tool }
+import ./tests/support/commands { account, complaint, with_tool }
 
 test "explain describes each mask" with scenarios {
   stdout = """

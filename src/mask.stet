@@ -1,6 +1,6 @@
 // Reads a mask such as `AA99 9999[ 9999]`.
 import unicode
-import ./characters { Kind, is_letter_or_digit, is_mark, is_storable }
+import ./characters { Kind, is_letter_or_digit, is_mark }
 import ./specs/mask_notation { depth, is_place, is_read_as, is_separator, means }
 
 // No separator is a mark, which would be left out when a display is pasted back.

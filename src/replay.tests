@@ -1,8 +1,5 @@
-import ./tests/support/helpers { mistake_in, printed_replay, replayed }
-import ./tests/support/sessions {
-  Character, CheckLine, Edit, Name, Pattern, Position, Slot, allowed_labels, field_text_and_rules,
-  modeled, with_labels,
-}
+import ./tests/support/helpers { printed_replay, replayed }
+import ./tests/support/sessions { Edit, Pattern, modeled }
 
 test "a replay prints what the model does" (masks: [Pattern?; 4], edits: [Edit; 40]) {
   (field_text, session) = modeled(masks, [], edits)
