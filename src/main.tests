@@ -87,6 +87,17 @@ test "a script that can't be used replays nothing" with scenarios {
   })
 }
 
+test "a mistake's line number counts blank lines and comments" with scenarios {
+  with_tool(() => {
+    write_file("a.field", "mask 99-99\n")
+    expect run_command("replay a.field -", input: "type 12\n\n# A count starts at 1.\nleft 0\n")
+      == complaint(1, "standard input: line 4: left takes a count from 1 to 9223372036854775807")
+    write_file("a.field", "# A reference.\nmask 99[-99\n")
+    expect run_command("replay a.field -", input: "type 1\n")
+      == complaint(1, `a.field: line 2: character 3 of the mask, "[", is never closed`)
+  })
+}
+
 test "lines that end with a lone carriage return aren't run together" with scenarios {
   message = "standard input: line 1: lines must end with LF or CR LF, not U+000D"
   with_tool(() => {

@@ -165,6 +165,19 @@ test "weights are counted from the right, and a letter fails them" with scenario
   expect_replay(field, script, stdout)
 }
 
+test "an earlier optional part shifts a check's positions" with scenarios {
+  field = "mask [99-]9999\ncheck luhn from 3\n"
+  script = "paste 5242\nhome\npaste 11-\n"
+  stdout = """
+    edit         display       cursor  value     mask  status
+    paste        "5242|"       4       "5242"    1     complete
+    home         "|5242"       0       "5242"    1     complete
+    paste        "11-|5242"    3       "115242"  1     fails check 1
+
+    """
+  expect_replay(field, script, stdout)
+}
+
 test "a check's position can't be beyond its mask" with scenarios {
   with_tool(() => {
     write_file("a.field", "mask 99-99[9]\ncheck luhn to 5\ncheck luhn from 2 to 6\n")

@@ -69,6 +69,13 @@ test "the example account field takes an IBAN that's copied with a direction mar
   })
 }
 
+test "the example account field refuses an IBAN that's pasted with dashes" with scenarios {
+  with_examples(() => {
+    expect example_rows("account", "paste DE89-3704-0044-0532-0130-00")
+      == [`paste "|" 0 "" - incomplete (refused: doesn't fit the mask)`]
+  })
+}
+
 test "the example account field notices a mistyped IBAN from each country" with scenarios {
   (mistyped, mask_number, check_number) = each(
     ("DE89 3704 0044 0532 0130 01", 1, 1),

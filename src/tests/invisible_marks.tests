@@ -75,6 +75,25 @@ test "a mark neither hides a label nor makes one" {
 }
 
 // A mark may also land among the blanks around a paste, which a script leaves out.
+test "marks are left out with their blanks, but other strays aren't" with scenarios {
+  field = "label IBAN\nmask AA99 9999 9999 999 when NO\ncheck iban\n"
+  script = """
+    paste NO93-8601-1117-947
+    paste IBAN \u{200e}
+    paste \u{a0}IBAN NO93
+    paste \u{200e} IBAN\u{a0}NO93 8601 1117 947
+    """
+  stdout = """
+    edit         display                cursor  value              mask  status
+    paste        "|"                    0       ""                 -     incomplete (refused: doesn't fit the mask)
+    paste        "|"                    0       ""                 -     incomplete (refused: no mask starts this way)
+    paste        "|"                    0       ""                 -     incomplete (refused: no mask starts this way)
+    paste        "NO93 8601 1117 947|"  18      "NO9386011117947"  1     complete
+
+    """
+  expect_replay(field, script, stdout)
+}
+
 test "marks anywhere in a paste change nothing in a replay" (
   masks: [Pattern?; 4],
   names: [Name; 3],

@@ -1,4 +1,4 @@
-// A paste's separators have to stay where they were written.
+// A paste's separators have to stay where they were written, and deletions reach across separators.
 import server/scenarios
 import ./support/commands { expect_replay }
 import ./support/helpers { replayed }
@@ -152,6 +152,37 @@ test "a paste's separators are judged by the mask that it switches to" with scen
     delete       "|"                       0       ""                  1     incomplete
     paste        "QR-|"                    3       "QR"                2     incomplete
     paste        "QR-893704/A1|"           12      "QR893704A1"        2     complete
+
+    """
+  expect_replay(field, script, stdout)
+}
+
+test "deletions reach across separators, and do nothing at the ends" with scenarios {
+  field = "mask (99) - 999\n"
+  script = """
+    paste 12345
+    cursor 6
+    backspace
+    type 2
+    cursor 3
+    delete
+    right 20
+    delete
+    cursor 1
+    backspace
+    """
+  stdout = """
+    edit         display        cursor  value    mask  status
+    paste        "(12) - 345|"  10      "12345"  1     complete
+    cursor 6     "(12) -| 345"  6       "12345"  1     complete
+    backspace    "(1|3) - 45"   2       "1345"   1     incomplete
+    type 2       "(12) - |345"  7       "12345"  1     complete
+    cursor 3     "(12|) - 345"  3       "12345"  1     complete
+    delete       "(12) - |45"   7       "1245"   1     incomplete
+    right 20     "(12) - 45|"   9       "1245"   1     incomplete
+    delete       "(12) - 45|"   9       "1245"   1     incomplete (no change)
+    cursor 1     "(|12) - 45"   1       "1245"   1     incomplete
+    backspace    "(|12) - 45"   1       "1245"   1     incomplete (no change)
 
     """
   expect_replay(field, script, stdout)
