@@ -35,8 +35,8 @@ None.
 **Field files**
 - A mask needs a place, and so does each optional part, outside the parts nested in it. A mask can't
   begin or end with a space.
-- A prefix is written without separators, in either case, has to fit its mask, and may be used once.
-  `when` is a word of its own, and every word after it is a prefix, even `or`.
+- A prefix may be written in either case, has to fit its mask, and may be used once. `when` is a word
+  of its own, and every word after it is a prefix, even `or`.
 - A check's words are in small letters. Its numbers are plain digits, and `explain` drops any zeros
   that lead them.
 

@@ -1,18 +1,38 @@
 # masks
 
-Explains the masks of an account or reference field, and replays typing, pasting and deleting in it.
-Build it with `stet build -o tmp/masks`.
+`masks` is a command for teams who design the account and reference fields of a banking app. It shows
+what a field does when someone types, pastes and deletes in it, so that you can try the field before
+your customers do.
 
-    $ tmp/masks explain examples/reference.field
-    Mask 1: AA99 9999 9999[ 9999]
-      used for     every other entry
-      made of      2 letters, 2 digits, " ", 4 digits, " ", 4 digits, optionally (" ", 4 digits)
-      complete at  12 or 16 characters
+You describe a field with one or more *masks*. A mask is a pattern such as `AA99 9999 9999[ 9999]`, in
+which each `A` is a place for a letter, each `9` is a place for a digit, and brackets mark an optional
+part. The spaces are *separators*, which the field adds to what it displays, but leaves out of the
+*value* that it stores.
 
-    Mask 2: AA-999999[/XX]
-      used for     entries that start with RF or QR
-      made of      2 letters, "-", 6 digits, optionally ("/", 2 letters or digits)
-      complete at  8 or 10 characters
+Before you rely on a field, read [how a wrong number can get in](#how-a-wrong-number-can-get-in) and
+[what's proved](#whats-proved).
+
+## Trying a field
+Build the command with `stet build -o tmp/masks`, and run these from the project's folder. This field
+uses its second mask for entries that start with `RF` or `QR`, and its first for all others.
+
+    $ cat examples/reference.field
+    # A payment reference.
+    mask AA99 9999 9999[ 9999]
+    mask AA-999999[/XX]  when RF QR
+
+A script lists what the user does.
+
+    $ cat examples/reference.script
+    type de89
+    backspace
+    paste 9 3704 0044 0532 0130
+    paste 9 3704
+    home
+    delete 2
+    type rf
+
+`replay` plays the script in the empty field, and prints a row after each edit or move.
 
     $ tmp/masks replay examples/reference.field examples/reference.script
     edit         display                   cursor  value               mask  status
@@ -29,8 +49,23 @@ Build it with `stet build -o tmp/masks`.
     type r       "R|893704"                1       "R893704"           1     mismatch
     type f       "RF-|893704"              3       "RF893704"          2     complete
 
-The `|` marks the cursor, whose position is the number of displayed characters before it. A
-*mismatch* means that an edit left characters that don't suit the mask. They are all kept and shown.
+The `|` marks the cursor, whose position is the number of displayed characters before it. The first
+paste is too long for the mask, so none of it goes in. A *mismatch* means that an edit left characters
+that don't suit the mask. They are all kept and shown, and here typing `rf` moves them to the second
+mask, which they fill.
+
+`explain` describes each of a field's masks in words.
+
+    $ tmp/masks explain examples/reference.field
+    Mask 1: AA99 9999 9999[ 9999]
+      used for     every other entry
+      made of      2 letters, 2 digits, " ", 4 digits, " ", 4 digits, optionally (" ", 4 digits)
+      complete at  12 or 16 characters
+
+    Mask 2: AA-999999[/XX]
+      used for     entries that start with RF or QR
+      made of      2 letters, "-", 6 digits, optionally ("/", 2 letters or digits)
+      complete at  8 or 10 characters
 
 Either file may be `-` or `/dev/stdin`, for standard input, but a replay is refused if both are. That
 goes by those two names alone, so another name for standard input, such as `/dev/fd/0`, isn't noticed,
@@ -39,6 +74,40 @@ and may leave the script empty.
 The exit code is 0 even if edits were refused, 1 for a mistake in a file, 2 for a wrong command line
 or an unreadable file, and 3 if the explanation or the replay couldn't be written. If a pipe's reader
 stops early, as `head` does, it's 141.
+
+## How a wrong number can get in
+An entry is `complete` when it fills its mask and passes that mask's [checks](#checks). It may still
+not be the number that the user meant, and no proof promises that it is.
+
+**Typing and pasting**
+- **The keys after a refused one still go in, and may make another number.** In a field that takes sort
+  codes, typing the IBAN `BE68 5390 0754 7034` ends at `68-53-90 07547034`, `complete`, since only its
+  letters are refused. So don't let one field take both. In examples/, account.field takes IBANs from
+  four countries, and sort-code.field takes a sort code and an account number.
+- **A number's own letters may be left out as a [label](#labels),** if that label could stand later in a
+  value. With `label ID` and `mask 99 XX XX[XX]`, typing `71` and pasting `ID 3456` stores `713456`,
+  though pasting `71 ID 3456` stores `71ID3456`.
+
+**[Separators](#separators-in-a-paste)**
+- **Typed separators and pasted whitespace decide nothing.** Under `9[9][9].99`, typing `12.5` still
+  shows `1.25`.
+- **Where a separator's place can vary, the stored value doesn't record it,** and some numbers can't
+  be entered as written. Under `[99[9[9[9[9]]]]-]999999[9[9[9[9]]]]/9999`, pasting
+  `19-2000145399/0800` is refused, and typing it shows `192000-145399/0800`, a different account.
+- **One separator stands for any other.** Under `9[,999][.99]`, a pasted `1.234` shows as `1,234`.
+- **Only the pasted separators are checked.** Those already shown may still move, so under
+  `9[9][9].99`, pasting `0` after `1.25` shows `12.50`.
+
+**Prefixes and checks**
+- **A prefix is written without separators,** so `when 4000 12` is two prefixes, `4000` and `12`. Write
+  `when 400012` if you mean one.
+- **A typo in a prefix may choose another mask,** and then only that mask's checks apply.
+- **An earlier optional part shifts a check's `from` and `to`,** since they count the stored value. With
+  `mask [99-]9999` and `check luhn from 3`, `11-5242` fails and `5242` is complete.
+- **`luhn` misses `09` swapped for `90`,** and what `weights` catches depends on its numbers.
+- **Several slips may cancel out,** and under a mask with several lengths, an unfinished number may
+  pass by chance.
+- **Passing the checks doesn't show that an account exists,** or whose it is.
 
 ## Fields
 A field file has a line for each mask, check and label. Here and in scripts, a line that starts with `#`
@@ -57,14 +126,9 @@ The longest `when` prefix that the value starts with chooses the mask. One mask 
 and takes every other value. `explain` allows for that, as in "3 (but not 34 or 37)", and lists only
 the lengths at which an entry that chooses the mask can be complete.
 
-**The keys after a refused one still go in, and may make another number.** In a field that takes sort
-codes, typing the IBAN `BE68 5390 0754 7034` ends at `68-53-90 07547034`, `complete`, since only its
-letters are refused. So don't let one field take both. In examples/, account.field takes IBANs from
-four countries, and sort-code.field takes a sort code and an account number.
-
 ## Checks
 A `check` line verifies the check digits of the nearest mask above it. Each mask's checks are numbered
-from 1. **Passing them doesn't show that an account exists,** or whose it is.
+from 1.
 
     mask AA99 9999 9999 999 when NO
     check iban
@@ -84,12 +148,6 @@ Only a value that fills its mask is checked. It's `complete` if it passes all th
 otherwise its status names the first that fails, as in `fails check 2`. That's `fails check 2 so far`
 if the mask has a place for one more character, which that check would cover. A check never refuses an
 edit or changes the choice of mask. `explain` lists the checks after "complete at", which ignores them.
-
-Some slips still pass:
-- **A typo in a prefix may choose another mask,** and then only that mask's checks apply.
-- **`luhn` misses `09` swapped for `90`,** and what `weights` catches depends on its numbers.
-- **Several slips may cancel out,** and under a mask with several lengths, an unfinished number may
-  pass by chance.
 
 ## Labels
 A `label` line names a word that people copy along with a number, as in
@@ -111,11 +169,7 @@ list them.
 meant. That's any label whose letters, pasted alone into the empty field, would go in, even as part of
 a prefix. So `label Ref` is refused with `mask XXX XXX`, and with `mask AAAA-99 when REFX`. It's judged
 against all the masks, above or below it, and the first such label is reported if the file has no
-other mistake.
-
-**A label that could only stand later in a value is allowed, and is left out there too.** With
-`label ID` and `mask 99 XX XX[XX]`, typing `71` and pasting `ID 3456` stores `713456`, though pasting
-`71 ID 3456` stores `71ID3456`.
+other mistake. A label that could only stand later in a value is allowed.
 
 ## Scripts
 | Line | What it does |
@@ -126,24 +180,19 @@ other mistake.
 | `left`, `right` | moves over one displayed character |
 | `home`, `end`, `cursor N` | moves to the start, the end or position N |
 
-`backspace`, `delete`, `left` and `right` may have a count, as in `left 3`. Whitespace and the field's
-own separators are never stored, and the display depends on the value alone.
+`backspace`, `delete`, `left` and `right` may have a count, as in `left 3`.
+
+### Separators in a paste
+Whitespace and the field's own separators are skipped, whether they're typed or pasted, and the display
+depends on the value alone. **No other separator is skipped,** so examples/account.field, whose masks
+have no dash, refuses an IBAN that's pasted with dashes.
 
 A paste is refused, with "separator out of place", if it has a separator at a point where the new
 display would have none. So under `9[9][9].99`, `12.50` goes in and `12.5` doesn't. Any displayed
 separator will do, even a space, and their counts needn't agree. A paste may leave separators out,
 and its whitespace is ignored wherever it stands, since banks group one IBAN in different ways.
 
-That rule has limits:
-- **Typed separators and pasted whitespace decide nothing.** Under `9[9][9].99`, typing `12.5` still
-  shows `1.25`.
-- **Where a separator's place can vary, the stored value doesn't record it,** and some numbers can't
-  be entered as written. Under `[99[9[9[9[9]]]]-]999999[9[9[9[9]]]]/9999`, pasting
-  `19-2000145399/0800` is refused, and typing it shows `192000-145399/0800`, a different account.
-- **One separator stands for any other.** Under `9[,999][.99]`, a pasted `1.234` shows as `1,234`.
-- **Only the pasted separators are checked.** Those already shown may still move, so under
-  `9[9][9].99`, pasting `0` after `1.25` shows `12.50`.
-
+### Invisible marks in a paste
 Text that's copied on a phone often carries invisible marks. A paste is treated as if it had none of
 U+200B, U+200E, U+200F, U+202A, U+202C, U+2060 and U+FEFF, wherever they stand, even before or inside
 its label. They're neither whitespace nor separators, and a paste of nothing else is "no change".
@@ -168,6 +217,8 @@ proofs stop at the files on one side and at the printed rows on the other, as "O
   the mask that it chooses so far. It's shown without separators.
 - The cursor stays inside the display. A move lands where it was sent, or at the nearer end, and an
   edit that changes the value leaves the cursor after any separators next to it.
+- Unless an entry is a mismatch, pasting its display into the empty field is never refused, and gives
+  the same display again. That's so even if it lacks the spaces at its ends.
 
 **Keys and deletions**
 - An accepted key adds just its character at the cursor, and a refused one changes nothing.
@@ -192,15 +243,10 @@ proofs stop at the files on one side and at the printed rows on the other, as "O
 **Labels**
 - No entry begins with one of its field's labels, unless it's a mismatch.
 - If a paste begins with a label, just that label is left out, with its whitespace and any one colon.
-- Unless an entry is a mismatch, its display is never refused by the empty field, and gives the same
-  display again. That's so even if it lacks the spaces at its ends.
 - A number that would go in alone is never refused because one label is put in front of it. That's
   for a number that doesn't itself begin with a label.
 - Adding labels to a field changes nothing about a key, a deletion, a move, or a paste that doesn't
   begin with one.
-
-**These rules don't promise that the value is the number you meant,** if a label could stand later in a
-value. The number's own letters may then be left out of a paste in the middle of an entry.
 
 **Checks**
 - A value of any length passes a check exactly when the table of checks says so.
@@ -220,24 +266,42 @@ value. The number's own letters may then be left out of a paste in the middle of
   one left it.
 
 ### Only tested
-- Getting a file's text from the disk or from standard input, and which characters count as line breaks.
-- Which characters count as marks, and that a mark among the blanks around a script's paste changes
-  nothing.
-- Which texts are refused as masks, and which masks, prefixes, numbers, checks and labels a field file
-  gives. That includes that its `check` and `label` lines leave the rest of the field alone, that a
-  label is only refused if an entry could start with it, and which mistake is reported.
-- That every well-formed script is accepted.
-- All that's printed: `explain`, the rows of a replay, the messages and the exit codes.
+- Reading a file from the disk or from standard input is only tested, and so is the list of characters
+  that count as line breaks.
+- Only tests show which characters count as marks, and that a mark among the blanks around a script's
+  paste changes nothing.
+- Only tests show which texts are refused as masks, and which masks, prefixes, numbers, checks and labels
+  a field file gives. That includes that its `check` and `label` lines leave the rest of the field alone,
+  that a label is only refused if an entry could start with it, and which mistake is reported.
+- Only tests show that every well-formed script is accepted.
+- All that's printed is only tested: `explain`, the rows of a replay, the messages and the exit codes.
 
 The tests compare all small masks, their layouts, checks and whole rows of generated replays with a
 separate, plain model, and what `explain` says of generated fields with how they treat short values.
-They also run the files in examples/, and the two commands at the top of this page.
+They also run the files in examples/, and the commands under "Trying a field".
 
 It isn't proved that the whole program never crashes. Verifying check digits is proved not to, and the
 indexes that change a value or lay it out are proved to be in range. Other indexes and sums, such as
 those in `explain`, are checked at run time.
 
-Nothing is proved about time or memory. An edit takes both in proportion to the mask's length times
-the value's, and each check adds time in proportion to the value's. Reading or explaining a field
-takes time in proportion to the square of its number of prefixes, and explaining a mask, to the square
-of its number of optional parts. Judging each label takes about as long as pasting its letters would.
+A field's size isn't limited, and nothing is proved about time or memory. An edit takes both in
+proportion to the mask's length times the value's, and each check adds time in proportion to the
+value's. Reading or explaining a field takes time in proportion to the square of its number of prefixes,
+and explaining a mask, to the square of its number of optional parts. Judging each label takes about as
+long as pasting its letters would.
+
+## Finding your way in the code
+`stet prove --thorough` proves the claims, and `stet test --thorough --scripts` runs all the tests.
+NOTES.md has the rules that must always hold, and the details that this page leaves out.
+
+| Where | What's there |
+|-|-|
+| src/NAME.stet, src/field/ | The code that runs, with its claims. Start at main.stet for the commands, or entry.stet for the edits |
+| src/specs/ | Definitions that claims use, such as what it means to match a mask |
+| src/proofs/ | The rules that no one function can claim, with a file for each |
+| src/lemmas/ | The steps that those proofs and the code's claims rely on |
+| src/NAME.tests | The tests of the module that has the same name |
+| src/tests/ | The tests that span modules, with a file for each subject, such as pasted labels |
+| src/tests/support/ | The plain model, the drawing of sessions, and the helpers that tests share |
+| test/run.sh | A test of the built command, on real pipes and very large inputs |
+| proofs/found/ | What `stet prove` saves to shorten its next search |

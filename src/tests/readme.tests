@@ -1,12 +1,12 @@
 // README.md's examples run as they're shown.
-import server/scenarios { CommandResult, run_command }
+import server/scenarios { CommandResult, read_file, run_command }
 import ./support/commands { with_examples }
 
 const readme: Str = embed "../../README.md"
 
-// Returns the arguments of each command that README.md shows, and the output that's under it.
+// Returns each command that README.md shows, and the output that's under it.
 fn readme_sessions() -> List<(Text, Text)> {
-  readme.split_text("\n    $ tmp/masks ").list()[1..].map(session => {
+  readme.split_text("\n    $ ").list()[1..].map(session => {
     lines = session.lines()
     end = lines[1..].find_where(line => line != "" and not line.starts_with("    "))
     shown = lines[1..][..end else lines.size - 1].map(line => line.trim_prefix("    "))
@@ -16,10 +16,15 @@ fn readme_sessions() -> List<(Text, Text)> {
 
 test "the commands in README.md print what it shows" with scenarios {
   sessions = readme_sessions()
-  expect sessions.size == readme.count("$ ") and sessions.size >= 2
+  expect sessions.size == readme.count("$ ") and sessions.size >= 4
   with_examples(
-    () => for (arguments, stdout) in sessions {
-      expect run_command(arguments) == CommandResult { stdout }
+    () => for (command, stdout) in sessions {
+      if command.strip_prefix("cat ") is some(name) {
+        expect read_file(name) == stdout
+      } else {
+        arguments = command.strip_prefix("tmp/masks ") else panic("README.md shows another program")
+        expect run_command(arguments) == CommandResult { stdout }
+      }
     }
   )
 }
