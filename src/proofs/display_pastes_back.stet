@@ -35,7 +35,10 @@ pub fn pastes_back(copied: Entry, take empty: Entry, is_trimmed: Bool) -> Bool {
     prove label_size(empty.field.labels, number) == 0
   }
 
+  prove empty.before_cursor() == [] and empty.after_cursor() == []
   outcome = empty.paste(text)
+  prove outcome is not :refused(_)
+  prove empty.value == copied.value
   outcome is not :refused(_) and empty.view.layout.display == display
 }
 
