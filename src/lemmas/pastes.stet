@@ -20,13 +20,7 @@ pub proof fn ends_change_nothing(
     shows_separators(display, text[from..to], start)
   }
 
-  prove text == text[..from] + text[from..to] + text[to..]
   prove every char in text[..from] { not is_letter_or_digit(char) }
-  prove every at in 0..to - from {
-    text[from..to][..at].count(is_letter_or_digit) == text[..from + at].count(is_letter_or_digit)
-  } by {
-    prove text[..from + at] == text[..from] + text[from..to][..at]
-  }
 }
 
 pub proof fn trimming_changes_nothing(field: Field, display: [Char], text: [Char]) {

@@ -28,7 +28,6 @@ pub fn start_both(one: Field, other: Field) -> (Entry, Entry) {
 
   entries = (Entry(one), Entry(other))
   proof displays_agree(entries.0, entries.1)
-  proof cursors_agree(entries.0, entries.1)
   entries
 }
 

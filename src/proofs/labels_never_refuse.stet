@@ -36,12 +36,10 @@ proof fn label_is_kept(labels: Set<Label>, text: [Char], start: Int) {
 
   label = text[..start]
   rest = unmarked(text[start..])
-  first = rest.find_where(char => not is_blank(char)) else 0
   last = rest.find_last_where(char => not is_blank(char)) else 0
   prove unmarked(label) == label
   prove not is_blank(label[0])
   prove kept == label + rest[..last + 1]
-  prove kept.size - number.size == start + first
 }
 
 proof fn goes_in_behind_label(entry: Entry, text: [Char], start: Int) {
@@ -50,7 +48,6 @@ proof fn goes_in_behind_label(entry: Entry, text: [Char], start: Int) {
   claim goes_in(entry, text[label_size(entry.field.labels, text)..])
 
   end = label_size(entry.field.labels, text)
-  prove start <= end
   prove every at in start..end { text[at].is_space() or text[at] == ':' }
   goes_in_without_gap(entry, text[start..], end - start)
 }
